@@ -1,0 +1,75 @@
+// The places, and the paths between them.
+
+pub type Direction = north | south | east | west
+
+pub table Place | title: Str       | preposition: Str = "at" {
+  home          | "home"
+  lodge         | "the lodge"
+  pond          | "the pond"
+  footbridge    | "the footbridge" | "on"
+  kiosk         | "the kiosk"
+  office        | "the office"
+  glasshouse    | "the glasshouse" | "in"
+  bandstand     | "the bandstand"
+  chess_tables  | "the chess tables"
+  rose_walk     | "the rose walk"  | "in"
+}
+
+// As in "you are on the footbridge".
+pub fn Place.whereabouts(self) -> Text { "{@preposition} {@title}" }
+
+pub table neighbor(place: Place, direction: Direction) -> Place? {
+  :home         | :north => :lodge
+  :lodge        | :south => :home
+  :lodge        | :east  => :pond
+  :pond         | :north => :glasshouse
+  :pond         | :south => :bandstand
+  :pond         | :east  => :footbridge
+  :pond         | :west  => :lodge
+  :footbridge   | :east  => :kiosk
+  :footbridge   | :west  => :pond
+  :kiosk        | :north => :office
+  :kiosk        | :south => :rose_walk
+  :kiosk        | :west  => :footbridge
+  :office       | :south => :kiosk
+  :glasshouse   | :south => :pond
+  :bandstand    | :north => :pond
+  :bandstand    | :east  => :chess_tables
+  :chess_tables | :east  => :rose_walk
+  :chess_tables | :west  => :bandstand
+  :rose_walk    | :north => :kiosk
+  :rose_walk    | :west  => :chess_tables
+  _             | _      => none
+}
+
+pub const plan = """
+            glasshouse                     office
+                |                            |
+  lodge ------ pond ----- footbridge ----- kiosk
+    |           |                            |
+  home      bandstand -- chess tables -- rose walk
+  """
+
+pub fn Place.description(self) -> Str {
+  match self {
+    :home =>
+      "Your room: a bed, a chair, a hook for your hat. The window gives on the park railings."
+    :lodge => "A brick cottage just inside the gates, beside a board of thirty-one by-laws."
+    :pond => "Brown water with the sky in it, an island of willows, and ducks who expect little."
+    :footbridge => "Eleven planks and an iron handrail, over the stream that leaves the pond."
+    :kiosk => "A green hut with a hatch, smelling of tea urn and currant buns."
+    :office => "Harker & Lyle, Marine Assurance. Your stool is the third from the stove."
+    :glasshouse =>
+      "Warm, wet air, and palms that stoop to fit the roof. Something is always dripping."
+    :bandstand => "Eight iron pillars under a roof like a jelly mould. The chairs are stacked away."
+    :chess_tables => "Three stone tables under a plane tree, their squares worn pale by sleeves."
+    :rose_walk => "A long pergola with a bench halfway. The roses are making their last effort."
+  }
+}
+
+test "every path can be walked both ways" {
+  place = each(Place.all)
+  if neighbor(place, each(Direction.all)) is some(next) {
+    expect Direction.all.count(back => neighbor(next, back) == place) == 1
+  }
+}

@@ -1,0 +1,39 @@
+// Reads what the player typed.
+import unicode
+import ./park { Direction }
+import ./world { Command }
+
+pub type Request = act(Command) | map | help | quit | nothing | unknown
+
+const separators = ascii_set(" \t\r.,;:!?\"")
+
+pub fn parse(line: Str) -> Request {
+  lowered = unicode.lower(line)
+  words = lowered.split_in(separators).filter(word => not word.is_empty())
+  if parse_command(words) is some(command) { return :act(command) }
+
+  match words {
+    [] => :nothing
+    ["map"] => :map
+    ["help"] => :help
+    ["quit" | "q" | "exit"] => :quit
+    else => :unknown
+  }
+}
+
+fn parse_command(words: [Str]) -> Command? {
+  match words {
+    ["look" | "l"] | ["look", "around"] | ["look", "at", ..] | ["examine" | "x", ..] => :look
+    [way] | ["go" | "walk", way] => :go(try parse_direction(way))
+    else => none
+  }
+}
+
+fn parse_direction(word: Str) -> Direction? {
+  Direction.all.first_where(direction => word == direction.name or word == direction.name[..1])
+}
+
+expect parse(each("n", "North", "  go  north. ", "walk n")) == :act(:go(:north))
+expect parse(each("l", "look at the ducks", "x bench")) == :act(:look)
+expect parse(" ") == :nothing
+expect parse("go") == :unknown
