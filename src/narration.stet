@@ -1,11 +1,16 @@
 // The words for what the clerk does by hand.
+import ./calendar { Time, office_opens, weather }
 import ./park { Direction, Place, neighbor }
 import ./world { Command, Obstacle, World }
 
-// `world` is as the command left it.
-pub fn deed(command: Command, world: World) -> Text {
+pub fn deed(command: Command, before: World, after: World) -> Text {
   match command {
-    :go(_) | :look => surroundings(world)
+    :go(_) if after.is_dark() => "You come {after.place.destination()} in the last of the light."
+    :go(_) | :look => surroundings(after)
+    :sit => "You sit for a while. {after.place.stillness()}"
+    :work => "{reception(before.time)} You copy out other people's shipwrecks until five."
+    :sleep if after.is_over() => "You hang up your hat."
+    :sleep => "You hang up your hat, eat something, and sleep. {weather(after.time.day)}"
   }
 }
 
@@ -16,10 +21,29 @@ fn exits(place: Place) -> Text {
   "{capitalized(ways.join(", "))}."
 }
 
+fn reception(arrival: Time) -> Text {
+  late = arrival.minute - office_opens
+  if late > 0 {
+    "You are {late.with_noun("minute", "minutes")} late, and Mr Lyle writes it in his book."
+  } else if late > -10 {
+    "You are in time, just. Mr Lyle puts away his watch."
+  } else {
+    "You are early, and Mr Lyle very nearly nods."
+  }
+}
+
 // A clause, to follow "You can't:".
 pub fn reason(obstacle: Obstacle) -> Text {
   match obstacle {
     :no_path => "no path goes that way"
+    :bridge_closed => "a fallen alder has shut the footbridge, and a notice points south"
+    :dark(some(way)) => "the keeper has rung the dusk bell, and your way home is {way.name}"
+    :dark(none) => "it's dark, and there's nothing left of the day but sleep"
+    :only_at(place) => "you only do that {place.whereabouts()}"
+    :office_closed => "the office shuts at five"
+    :office_gone => "Harker & Lyle have moved across the river, and the door is locked"
+    :not_tired => "you have never in your life slept before five o'clock"
+    :story_over => "there are no more mornings on this side of the river"
   }
 }
 

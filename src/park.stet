@@ -18,6 +18,11 @@ pub table Place | title: Str       | preposition: Str = "at" {
 // As in "you are on the footbridge".
 pub fn Place.whereabouts(self) -> Text { "{@preposition} {@title}" }
 
+// As in "you come to the pond".
+pub fn Place.destination(self) -> Text {
+  if self == :home { "home" } else { "to {@title}" }
+}
+
 pub table neighbor(place: Place, direction: Direction) -> Place? {
   :home         | :north => :lodge
   :lodge        | :south => :home
@@ -64,6 +69,22 @@ pub fn Place.description(self) -> Str {
     :bandstand => "Eight iron pillars under a roof like a jelly mould. The chairs are stacked away."
     :chess_tables => "Three stone tables under a plane tree, their squares worn pale by sleeves."
     :rose_walk => "A long pergola with a bench halfway. The roses are making their last effort."
+  }
+}
+
+// What someone who sits here would hear or see.
+pub fn Place.stillness(self) -> Str {
+  match self {
+    :home => "The lodger upstairs crosses his floor, and crosses it back."
+    :lodge => "By-law 9, you learn, forbids the beating of carpets."
+    :pond => "A duck draws a long V across the water, and the water forgets it."
+    :footbridge => "A leaf goes in under one side, and you wait until it comes out at the other."
+    :kiosk => "Sparrows go over the ground under the hatch like auditors."
+    :office => "The clock is louder when you aren't writing."
+    :glasshouse => "A drop gathers on a leaf, takes its time, and goes down your collar."
+    :bandstand => "The roof hands your cough back to you, improved."
+    :chess_tables => "A leaf lands on the king's fourth square. It is a sound opening."
+    :rose_walk => "One late bee is going through the flowers like a man through his pockets."
   }
 }
 

@@ -24,6 +24,9 @@ pub fn parse(line: Str) -> Request {
 fn parse_command(words: [Str]) -> Command? {
   match words {
     ["look" | "l"] | ["look", "around"] | ["look", "at", ..] | ["examine" | "x", ..] => :look
+    ["sit" | "wait" | "rest" | "z"] | ["sit", "down"] | ["sit", "on", ..] => :sit
+    ["work"] => :work
+    ["sleep"] | ["go", "to", "bed" | "sleep"] => :sleep
     [way] | ["go" | "walk", way] => :go(try parse_direction(way))
     else => none
   }

@@ -1,4 +1,5 @@
 // Answers each line that the player types.
+import ./calendar
 import ./game { Game }
 import ./narration
 import ./page { Page }
@@ -8,12 +9,14 @@ import ./world { Command }
 
 const introduction = """
   You are a clerk. Between your room and your stool lies Alder Park, and you cross it twice a day.
-  The short way to the office is north, east, east, east and north. (Type HELP for what you can do.)
+  In twenty days the firm moves over the river, and you with it. Until then you are expected at
+  nine: north, east, east, east, north, and WORK. (Type HELP for what else you can do.)
   """
 
 const help = """
   north, south, east, west   walk (or n, s, e, w)
-  look                       look around
+  look, sit                  look around, or let some time pass
+  work, sleep                at the office, and at home
   map, help, quit            these take no time
   """
 
@@ -21,13 +24,13 @@ pub type Session { game: Game, has_quit: Bool = false }
 
 pub fn Session.new() -> Session { Session { game: Game.new() } }
 
-pub fn Session.is_over(self) -> Bool { @has_quit }
+pub fn Session.is_over(self) -> Bool { @has_quit or @game.world.is_over() }
 
 pub fn Session.opening(self) -> Text {
   var page = Page.new()
   page.show("CREATURE OF HABIT")
   page.say(introduction)
-  page.say(narration.surroundings(@game.world))
+  page.say("{calendar.weather(1)} {narration.surroundings(@game.world)}")
   page.show(@status())
   page.render()
 }
@@ -50,9 +53,13 @@ pub fn Session.answer(edit self, line: Str) -> Text {
   page.render()
 }
 
-fn Session.status(self) -> Text { "[{@game.world.place.whereabouts()}]" }
+fn Session.status(self) -> Text {
+  world = @game.world
+  "[Day {world.time.day}, {world.time.on_the_clock()}, {world.place.whereabouts()}]"
+}
 
 fn Session.act(edit self, command: Command, edit page: Page) {
+  before = @game.world
   @game.act(command) catch obstacle { return page.say("You can't: {narration.reason(obstacle)}.") }
-  page.say(narration.deed(command, @game.world))
+  page.say(narration.deed(command, before, @game.world))
 }

@@ -1,19 +1,64 @@
 // What the clerk can do, and what comes of it.
+import ./calendar { Time, dusk, evening, last_day, morning, office_closes }
 import ./park { Direction, Place, neighbor }
 
-pub type Command = go(Direction) | look
+pub type Command = go(Direction) | look | sit | work | sleep
+
+// Working and sleeping last until a set hour instead.
+table minutes(command: Command) -> Int {
+  :go(_)          => 6
+  :look           => 2
+  :sit            => 20
+  :work or :sleep => 0
+}
 
 // Why a command is impossible.
-pub type Obstacle = no_path
+pub type Obstacle =
+  | no_path
+  | bridge_closed
+  | dark(way_home: Direction?)
+  | only_at(Place)
+  | office_closed
+  | office_gone
+  | not_tired
+  | story_over
 
-pub type World { pub readonly place: Place = :home }
+pub type World { pub readonly time: Time, pub readonly place: Place = :home }
 
-pub fn World.new() -> World { World {} }
+pub fn World.new() -> World { World { time: morning(1) } }
+
+pub fn World.is_over(self) -> Bool { @time.day > last_day }
+
+pub fn World.is_dark(self) -> Bool { @time.minute >= dusk }
+
+fn World.is_bridge_closed(self) -> Bool { 8 <= @time.day <= 10 }
+
+fn World.way_home(self) -> Direction? {
+  match @place {
+    :home => none
+    :kiosk if @is_bridge_closed() => :south
+    :lodge | :office | :glasshouse => :south
+    :bandstand => :north
+    :pond | :footbridge | :kiosk | :chess_tables | :rose_walk => :west
+  }
+}
 
 pub fn World.obstacle(self, command: Command) -> Obstacle? {
+  if @is_over() { return :story_over }
+
+  // This keeps every day finite, and so every habit too.
+  toward_bed: Command = if @way_home() is some(way) { :go(way) } else { :sleep }
+  if @is_dark() and command != toward_bed { return :dark(way_home: @way_home()) }
+
   match command {
-    :go(direction) => if neighbor(@place, direction) is none { :no_path } else { none }
-    :look => none
+    :go(way) if neighbor(@place, way) is none => :no_path
+    :go(way) if neighbor(@place, way) == :footbridge and @is_bridge_closed() => :bridge_closed
+    :work if @place != :office => :only_at(:office)
+    :work if @time.day == last_day => :office_gone
+    :work if @time.minute >= office_closes => :office_closed
+    :sleep if @place != :home => :only_at(:home)
+    :sleep if @time.minute < office_closes and @time.day < last_day => :not_tired
+    else => none
   }
 }
 
@@ -22,10 +67,39 @@ pub fn World.after(self, command: Command) -> World {
   if @obstacle(command) is not none { return self }
 
   var next = self
+  next.time.minute += minutes(command)
   match command {
-    :go(direction) => next.place = neighbor(@place, direction) else panic("there's a path")
-    :look => {}
+    :go(way) => next.place = neighbor(@place, way) else panic("there's a path")
+    :look | :sit => {}
+    :work => next.time = evening(@time.day)
+    :sleep => next.time = morning(@time.day + 1)
   }
 
   next
+}
+
+// At most this many walks lie between a place and home, with or without the footbridge.
+spec fn walks_from_home(place: Place) -> Int {
+  match place {
+    :home => 0
+    :lodge => 1
+    :pond => 2
+    :glasshouse | :footbridge | :bandstand => 3
+    :chess_tables => 4
+    :rose_walk => 5
+    :kiosk => 6
+    :office => 7
+  }
+}
+
+// Whatever the day and the hour, the clerk is at home or can take a step nearer to it.
+pub proof fn nobody_is_stranded(world: World) {
+  require not world.is_over()
+
+  claim match world.way_home() {
+    none => world.place == :home
+    some(way) => walks_from_home(world.after(:go(way)).place) < walks_from_home(world.place)
+  }
+
+  claim if world.place == :home and world.is_dark() { world.obstacle(:sleep) is none }
 }

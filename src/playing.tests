@@ -1,0 +1,17 @@
+// Helpers for the tests that play the story by typing.
+import ./session { Session }
+
+pub const to_work = "n, e, e, e, n, work"
+pub const to_bed = "s, w, w, w, s, sleep"
+
+// Types each of the lines, which have commas between them. Returns the last answer as one line.
+pub fn play(edit story: Session, lines: Str) -> Text {
+  var answer = ""
+  for line in lines.split(',') { answer = story.answer(line) }
+  answer.words().list().join(" ")
+}
+
+// Lets whole days go by without leaving the room.
+pub fn stay_in(edit story: Session, days: Int) {
+  for _ in 0..days { _ = play(edit story, "sit, ".repeat(26) + "sleep") }
+}

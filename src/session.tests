@@ -1,0 +1,16 @@
+import ./playing { play, stay_in, to_bed, to_work }
+
+test "the short way is just in time, and dawdling is late" {
+  var story = Session.new()
+  expect play(edit story, to_work).starts_with("You are in time, just.")
+  expect play(edit story, to_bed).ends_with("[Day 2, 8:25 am, at home]")
+  expect play(edit story, "sit, {to_work}").starts_with("You are 15 minutes late")
+}
+
+test "the story is over after twenty days" {
+  var story = Session.new()
+  stay_in(edit story, 19)
+  expect not story.is_over()
+  _ = play(edit story, "sleep")
+  expect story.is_over()
+}

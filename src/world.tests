@@ -1,0 +1,31 @@
+fn at(place: Place, time: Time) -> World { World { time, place } }
+
+test "work lasts until five, and sleep until the morning" {
+  expect at(:office, morning(3)).after(:work).time == Time { day: 3, minute: 17 * 60 }
+  expect at(:home, evening(3)).after(:sleep).time == morning(4)
+}
+
+test "work and sleep have their places and hours" {
+  expect at(:pond, morning(1)).obstacle(:work) == :only_at(:office)
+  expect at(:office, evening(1)).obstacle(:work) == :office_closed
+  expect at(:pond, evening(1)).obstacle(:sleep) == :only_at(:home)
+  expect at(:home, morning(1)).obstacle(:sleep) == :not_tired
+}
+
+test "the footbridge is shut at both ends for three days" {
+  day = each(1..21)
+  expected: Obstacle? = if day is 8..=10 { :bridge_closed } else { none }
+  expect at(:pond, morning(day)).obstacle(:go(:east)) == expected
+  expect at(:kiosk, evening(day)).obstacle(:go(:west)) == expected
+}
+
+test "after dusk there's only the way home" {
+  world = at(:kiosk, Time { day: 9, minute: dusk })
+  expect world.obstacle(each(Command.sit, :go(:north), :go(:west))) == :dark(way_home: :south)
+  expect world.after(:go(:south)).place == :rose_walk
+}
+
+test "the last day has no work, and sleep ends the story" {
+  expect at(:office, morning(20)).obstacle(:work) == :office_gone
+  expect at(:home, morning(20)).after(:sleep).obstacle(:go(:north)) == :story_over
+}
