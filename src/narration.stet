@@ -8,13 +8,20 @@ pub fn deed(command: Command, before: World, after: World) -> Text {
     :go(_) if after.is_dark() => "You come {after.place.destination()} in the last of the light."
     :go(_) | :look => surroundings(after)
     :sit => "You sit for a while. {after.place.stillness()}"
+    :talk => "You agree about the weather."
+    :buy => "Mrs Pell picks you out the bun with the most currants, and you put it in your pocket."
+    :eat => "You eat the bun. You count five currants, out of professional interest."
+    :feed => "You share out the bun, and take some trouble to be fair to the duck with one foot."
     :work => "{reception(before.time)} You copy out other people's shipwrecks until five."
     :sleep if after.is_over() => "You hang up your hat."
     :sleep => "You hang up your hat, eat something, and sleep. {weather(after.time.day)}"
   }
 }
 
-pub fn surroundings(world: World) -> Text { "{world.place.description()} {exits(world.place)}" }
+pub fn surroundings(world: World) -> Text {
+  company = if world.company() is some(who) { "{who.title}, the {who.role}, is here." } else { "" }
+  "{world.place.description()} {company} {exits(world.place)}"
+}
 
 fn exits(place: Place) -> Text {
   ways = Direction.all.filter_map(way => "{way.name} is {(try neighbor(place, way)).title}")
@@ -40,6 +47,10 @@ pub fn reason(obstacle: Obstacle) -> Text {
     :dark(some(way)) => "the keeper has rung the dusk bell, and your way home is {way.name}"
     :dark(none) => "it's dark, and there's nothing left of the day but sleep"
     :only_at(place) => "you only do that {place.whereabouts()}"
+    :nobody_here => "there's nobody here with time to talk"
+    :away(regular) => "{regular.title} isn't here today"
+    :no_bun => "you have no bun"
+    :has_bun => "there's already a bun in your pocket"
     :office_closed => "the office shuts at five"
     :office_gone => "Harker & Lyle have moved across the river, and the door is locked"
     :not_tired => "you have never in your life slept before five o'clock"

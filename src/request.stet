@@ -1,9 +1,18 @@
 // Reads what the player typed.
 import unicode
 import ./park { Direction }
+import ./regulars { Regular }
 import ./world { Command }
 
-pub type Request = act(Command) | map | help | quit | nothing | unknown
+pub type Request =
+  | act(Command)
+  | address(Regular, Command)
+  | pockets
+  | map
+  | help
+  | quit
+  | nothing
+  | unknown
 
 const separators = ascii_set(" \t\r.,;:!?\"")
 
@@ -14,6 +23,9 @@ pub fn parse(line: Str) -> Request {
 
   match words {
     [] => :nothing
+    ["talk" | "speak" | "greet", ..] if regulars.called(words[words.size - 1]) is some(regular) =>
+      :address(regular, :talk)
+    ["pockets" | "inventory" | "i"] => :pockets
     ["map"] => :map
     ["help"] => :help
     ["quit" | "q" | "exit"] => :quit
@@ -25,6 +37,10 @@ fn parse_command(words: [Str]) -> Command? {
   match words {
     ["look" | "l"] | ["look", "around"] | ["look", "at", ..] | ["examine" | "x", ..] => :look
     ["sit" | "wait" | "rest" | "z"] | ["sit", "down"] | ["sit", "on", ..] => :sit
+    ["talk" | "t" | "speak" | "greet" | "hello"] => :talk
+    ["buy"] | ["buy", "bun"] | ["buy", "a", "bun"] => :buy
+    ["eat"] | ["eat", "bun"] | ["eat", "the", "bun"] => :eat
+    ["feed"] | ["feed", "ducks"] | ["feed", "the", "ducks"] => :feed
     ["work"] => :work
     ["sleep"] | ["go", "to", "bed" | "sleep"] => :sleep
     [way] | ["go" | "walk", way] => :go(try parse_direction(way))
@@ -40,3 +56,4 @@ expect parse(each("n", "North", "  go  north. ", "walk n")) == :act(:go(:north))
 expect parse(each("l", "look at the ducks", "x bench")) == :act(:look)
 expect parse(" ") == :nothing
 expect parse("go") == :unknown
+expect parse(each("talk to Mr. Abbot", "greet the keeper")) == :address(:abbot, :talk)

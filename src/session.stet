@@ -16,8 +16,10 @@ const introduction = """
 const help = """
   north, south, east, west   walk (or n, s, e, w)
   look, sit                  look around, or let some time pass
+  talk                       have a word with whoever is here
+  buy bun, eat, feed ducks   buns are sold at the kiosk
   work, sleep                at the office, and at home
-  map, help, quit            these take no time
+  map, pockets, help, quit   these take no time
   """
 
 pub type Session { game: Game, has_quit: Bool = false }
@@ -39,6 +41,10 @@ pub fn Session.answer(edit self, line: Str) -> Text {
   var page = Page.new()
   match request.parse(line) {
     :act(command) => @act(command, edit page)
+    :address(regular, command) if regular.haunt == @game.world.place => @act(command, edit page)
+    :address(regular, _) => page.say("{regular.title} is usually {regular.haunt.whereabouts()}.")
+    :pockets =>
+      page.say("You have a latchkey{if @game.world.has_bun { " and a bun" } else { "" }}.")
     :map => page.show(park.plan)
     :help => page.show(help)
     :quit => {

@@ -14,3 +14,10 @@ test "the story is over after twenty days" {
   _ = play(edit story, "sleep")
   expect story.is_over()
 }
+
+test "talking to someone who is elsewhere doesn't talk to whoever is here" {
+  var story = Session.new()
+  expect play(edit story, "n, talk to Wilf")
+    == "Wilf is usually at the pond. [Day 1, 8:31 am, at the lodge]"
+  expect play(edit story, "talk to the keeper").ends_with("[Day 1, 8:35 am, at the lodge]")
+}

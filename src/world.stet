@@ -1,15 +1,17 @@
 // What the clerk can do, and what comes of it.
 import ./calendar { Time, dusk, evening, last_day, morning, office_closes }
 import ./park { Direction, Place, neighbor }
+import ./regulars { Regular, is_away }
 
-pub type Command = go(Direction) | look | sit | work | sleep
+pub type Command = go(Direction) | look | sit | talk | buy | eat | feed | work | sleep
 
 // Working and sleeping last until a set hour instead.
 table minutes(command: Command) -> Int {
-  :go(_)          => 6
-  :look           => 2
-  :sit            => 20
-  :work or :sleep => 0
+  :go(_)                => 6
+  :look or :buy or :eat => 2
+  :talk or :feed        => 4
+  :sit                  => 20
+  :work or :sleep       => 0
 }
 
 // Why a command is impossible.
@@ -18,18 +20,31 @@ pub type Obstacle =
   | bridge_closed
   | dark(way_home: Direction?)
   | only_at(Place)
+  | nobody_here
+  | away(Regular)
+  | no_bun
+  | has_bun
   | office_closed
   | office_gone
   | not_tired
   | story_over
 
-pub type World { pub readonly time: Time, pub readonly place: Place = :home }
+pub type World {
+  pub readonly time: Time,
+  pub readonly place: Place = :home,
+  pub readonly has_bun: Bool = false,
+}
 
 pub fn World.new() -> World { World { time: morning(1) } }
 
 pub fn World.is_over(self) -> Bool { @time.day > last_day }
 
 pub fn World.is_dark(self) -> Bool { @time.minute >= dusk }
+
+pub fn World.company(self) -> Regular? {
+  regular = try regulars.at(@place)
+  if is_away(regular, @time.day) { none } else { regular }
+}
 
 fn World.is_bridge_closed(self) -> Bool { 8 <= @time.day <= 10 }
 
@@ -53,6 +68,16 @@ pub fn World.obstacle(self, command: Command) -> Obstacle? {
   match command {
     :go(way) if neighbor(@place, way) is none => :no_path
     :go(way) if neighbor(@place, way) == :footbridge and @is_bridge_closed() => :bridge_closed
+    :talk if @company() is none => if regulars.at(@place) is some(regular) {
+      :away(regular)
+    } else {
+      :nobody_here
+    }
+    :buy if @place != :kiosk => :only_at(:kiosk)
+    :buy if @company() is none => :away(:pell)
+    :buy if @has_bun => :has_bun
+    :feed if @place != :pond => :only_at(:pond)
+    :eat | :feed if not @has_bun => :no_bun
     :work if @place != :office => :only_at(:office)
     :work if @time.day == last_day => :office_gone
     :work if @time.minute >= office_closes => :office_closed
@@ -70,7 +95,9 @@ pub fn World.after(self, command: Command) -> World {
   next.time.minute += minutes(command)
   match command {
     :go(way) => next.place = neighbor(@place, way) else panic("there's a path")
-    :look | :sit => {}
+    :look | :sit | :talk => {}
+    :buy => next.has_bun = true
+    :eat | :feed => next.has_bun = false
     :work => next.time = evening(@time.day)
     :sleep => next.time = morning(@time.day + 1)
   }

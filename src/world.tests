@@ -29,3 +29,20 @@ test "the last day has no work, and sleep ends the story" {
   expect at(:office, morning(20)).obstacle(:work) == :office_gone
   expect at(:home, morning(20)).after(:sleep).obstacle(:go(:north)) == :story_over
 }
+
+test "a bun is bought once and used once" {
+  with_bun = at(:kiosk, morning(1)).after(:buy)
+  expect with_bun.obstacle(:buy) == :has_bun
+  expect with_bun.obstacle(:feed) == :only_at(:pond)
+  expect with_bun.after(:eat).obstacle(:eat) == :no_bun
+
+  by_the_pond = with_bun.after(:go(:west)).after(:go(:west))
+  expect by_the_pond.obstacle(:feed) is none
+  expect by_the_pond.after(:feed).obstacle(:feed) == :no_bun
+}
+
+test "someone who is away can't be talked to or bought from" {
+  expect at(:kiosk, morning(13)).obstacle(each(Command.talk, :buy)) == :away(:pell)
+  expect at(:kiosk, morning(16)).obstacle(:talk) is none
+  expect at(:home, morning(1)).obstacle(:talk) == :nobody_here
+}

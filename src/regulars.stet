@@ -1,0 +1,36 @@
+// The people who are in the park every day, or nearly.
+import ./park { Place }
+
+pub table Regular | title: Str     | role: Str      | haunt: Place {
+  abbot           | "Mr Abbot"     | "park keeper"  | :lodge
+  wilf            | "Wilf"         | "small boy"    | :pond
+  okafor          | "Nurse Okafor" | "night nurse"  | :footbridge
+  pell            | "Mrs Pell"     | "tea lady"     | :kiosk
+  quill           | "Miss Quill"   | "gardener"     | :glasshouse
+  edie            | "Edie"         | "laundry girl" | :bandstand
+  sokol           | "Mr Sokol"     | "old tailor"   | :chess_tables
+  finch           | "Mr Finch"     | "piano tuner"  | :rose_walk
+}
+
+// The days on which their dramas take them elsewhere.
+pub table is_away(regular: Regular, day: Int) -> Bool {
+  :wilf  | 9..=10  => true
+  :pell  | 13..=15 => true
+  :edie  | 14      => true
+  :sokol | 16      => true
+  _      | _       => false
+}
+
+pub fn at(place: Place) -> Regular? { Regular.all.first_where(regular => regular.haunt == place) }
+
+// Takes the last word of a title or a role, such as "abbot" or "keeper".
+pub fn called(word: Str) -> Regular? {
+  Regular.all.first_where(regular => word == regular.name or regular.role.words().last() == word)
+}
+
+test "nobody shares a haunt or a name" {
+  regular = each(Regular.all)
+  expect at(regular.haunt) == regular and called(regular.name) == regular
+}
+
+expect called("keeper") == :abbot and called("ducks") is none
