@@ -1,5 +1,7 @@
 // The words for what the clerk does by hand.
+import ./attention { Note }
 import ./calendar { Time, office_opens, weather }
+import ./dramas
 import ./park { Direction, Place, neighbor }
 import ./world { Command, Obstacle, World }
 
@@ -8,7 +10,10 @@ pub fn deed(command: Command, before: World, after: World) -> Text {
     :go(_) if after.is_dark() => "You come {after.place.destination()} in the last of the light."
     :go(_) | :look => surroundings(after)
     :sit => "You sit for a while. {after.place.stillness()}"
-    :talk => "You agree about the weather."
+    :talk => {
+      regular = after.company() else panic("the clerk has just talked to someone")
+      dramas.of(regular).remark(before.time)
+    }
     :buy => "Mrs Pell picks you out the bun with the most currants, and you put it in your pocket."
     :eat => "You eat the bun. You count five currants, out of professional interest."
     :feed => "You share out the bun, and take some trouble to be fair to the duck with one foot."
@@ -37,6 +42,17 @@ fn reception(arrival: Time) -> Text {
   } else {
     "You are early, and Mr Lyle very nearly nods."
   }
+}
+
+// A paragraph for each note, under a heading for each place.
+pub fn by_place(notes: [Note]) -> List<Text> {
+  var paragraphs = List<Text>()
+  for place, found in notes.group_by(note => note.change.place) {
+    paragraphs.push(place.whereabouts().upper_ascii())
+    for note in found { paragraphs.push(note.text()) }
+  }
+
+  paragraphs
 }
 
 // A clause, to follow "You can't:".

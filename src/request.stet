@@ -8,6 +8,7 @@ pub type Request =
   | act(Command)
   | address(Regular, Command)
   | pockets
+  | notebook
   | map
   | help
   | quit
@@ -26,6 +27,7 @@ pub fn parse(line: Str) -> Request {
     ["talk" | "speak" | "greet", ..] if regulars.called(words[words.size - 1]) is some(regular) =>
       :address(regular, :talk)
     ["pockets" | "inventory" | "i"] => :pockets
+    ["notebook" | "notes" | "journal"] => :notebook
     ["map"] => :map
     ["help"] => :help
     ["quit" | "q" | "exit"] => :quit

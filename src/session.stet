@@ -1,5 +1,6 @@
 // Answers each line that the player types.
 import ./calendar
+import ./dramas
 import ./game { Game }
 import ./narration
 import ./page { Page }
@@ -19,12 +20,13 @@ const help = """
   talk                       have a word with whoever is here
   buy bun, eat, feed ducks   buns are sold at the kiosk
   work, sleep                at the office, and at home
+  notebook                   all that you have noticed
   map, pockets, help, quit   these take no time
   """
 
 pub type Session { game: Game, has_quit: Bool = false }
 
-pub fn Session.new() -> Session { Session { game: Game.new() } }
+pub fn Session.new() -> Session { Session { game: Game.new(dramas.all_changes()) } }
 
 pub fn Session.is_over(self) -> Bool { @has_quit or @game.world.is_over() }
 
@@ -45,6 +47,7 @@ pub fn Session.answer(edit self, line: Str) -> Text {
     :address(regular, _) => page.say("{regular.title} is usually {regular.haunt.whereabouts()}.")
     :pockets =>
       page.say("You have a latchkey{if @game.world.has_bun { " and a bun" } else { "" }}.")
+    :notebook => @read_notebook(edit page)
     :map => page.show(park.plan)
     :help => page.show(help)
     :quit => {
@@ -66,6 +69,16 @@ fn Session.status(self) -> Text {
 
 fn Session.act(edit self, command: Command, edit page: Page) {
   before = @game.world
-  @game.act(command) catch obstacle { return page.say("You can't: {narration.reason(obstacle)}.") }
+  notes = @game.act(command) catch obstacle {
+    return page.say("You can't: {narration.reason(obstacle)}.")
+  }
+
   page.say(narration.deed(command, before, @game.world))
+  for note in notes { page.say(note.text()) }
+}
+
+fn Session.read_notebook(self, edit page: Page) {
+  notes = @game.attention.notes
+  if notes.is_empty() { page.say("You haven't noticed anything yet.") }
+  for paragraph in narration.by_place(notes) { page.say(paragraph) }
 }

@@ -1,0 +1,24 @@
+// Which changes the clerk has noticed. Only `notice` can take one from those that are waiting.
+import ./calendar { Time }
+import ./drama { Change }
+import ./park { Place }
+
+pub data Note { change: Change, noticed: Time }
+
+pub fn Note.text(self) -> Str {
+  @change.sight(@noticed) else panic("a change is only noticed while it shows")
+}
+
+pub type Attention { pub readonly waiting: List<Change>, pub readonly notes: List<Note> = [] }
+
+pub fn Attention.new(take changes: List<Change>) -> Attention { Attention { waiting: changes } }
+
+// Pays attention to these places, and returns what's new there.
+pub fn Attention.notice(edit self, places: [Place], now: Time) -> List<Note> {
+  found = @waiting.filter(change => change.shows(places, now))
+  @waiting.retain(change => not change.shows(places, now))
+
+  notes = found.map(change => Note { change, noticed: now })
+  @notes.extend(notes)
+  notes
+}
