@@ -2,6 +2,9 @@
 import ./drama { Change, Drama }
 import ./dramas/boat
 import ./dramas/cat
+import ./dramas/cereus
+import ./dramas/crossword
+import ./dramas/letter
 import ./regulars { Regular }
 
 const uneventful = Drama { small_talk: "You agree about the weather.", changes: [] }
@@ -10,6 +13,9 @@ pub fn of(regular: Regular) -> read Drama {
   match regular {
     :abbot => cat.tale
     :wilf => boat.tale
+    :okafor => crossword.tale
+    :pell => letter.tale
+    :quill => cereus.tale
     else => uneventful
   }
 }

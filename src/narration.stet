@@ -36,7 +36,7 @@ fn exits(place: Place) -> Text {
 fn reception(arrival: Time) -> Text {
   late = arrival.minute - office_opens
   if late > 0 {
-    "You are {late.with_noun("minute", "minutes")} late, and Mr Lyle writes it in his book."
+    "You are {late.with_noun("minute", "minutes")} late, and Mr Lyle writes it down in green ink."
   } else if late > -10 {
     "You are in time, just. Mr Lyle puts away his watch."
   } else {
