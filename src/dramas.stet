@@ -3,11 +3,12 @@ import ./drama { Change, Drama }
 import ./dramas/boat
 import ./dramas/cat
 import ./dramas/cereus
+import ./dramas/chess
+import ./dramas/cornet
 import ./dramas/crossword
 import ./dramas/letter
+import ./dramas/roses
 import ./regulars { Regular }
-
-const uneventful = Drama { small_talk: "You agree about the weather.", changes: [] }
 
 pub fn of(regular: Regular) -> read Drama {
   match regular {
@@ -16,7 +17,9 @@ pub fn of(regular: Regular) -> read Drama {
     :okafor => crossword.tale
     :pell => letter.tale
     :quill => cereus.tale
-    else => uneventful
+    :edie => cornet.tale
+    :sokol => chess.tale
+    :finch => roses.tale
   }
 }
 
