@@ -5,6 +5,24 @@ import ./regulars { Regular, is_away }
 
 pub type Command = go(Direction) | look | sit | talk | buy | eat | feed | work | sleep
 
+// As the player would type it.
+pub fn Command.text(self) -> Text {
+  match self {
+    :go(way) => way.name
+    :look => "look"
+    :sit => "sit"
+    :talk => "talk"
+    :buy => "buy bun"
+    :eat => "eat bun"
+    :feed => "feed ducks"
+    :work => "work"
+    :sleep => "sleep"
+  }
+}
+
+// A command that was carried out, with where the clerk stood before and after it.
+pub data Step { from: Place, command: Command, to: Place }
+
 // Working and sleeping last until a set hour instead.
 table minutes(command: Command) -> Int {
   :go(_)                => 6

@@ -1,0 +1,61 @@
+import ./playing { to_bed, to_work }
+import ./request
+import ./world { World }
+
+// Does the parts, which have commas between them, and returns the runs that were reported.
+// A part with several words stands for a habit.
+fn reported(parts: Str) -> List<Text> {
+  var world = World.new(), trail = Trail.new(), runs = List<Text>()
+  for words in parts.split(',') {
+    var part = List<Step>()
+    for word in words.words() {
+      :act(command) = request.parse(word) else panic("that isn't a command")
+      expect world.obstacle(command) is none
+      next = world.after(command)
+      part.push(Step { from: world.place, command, to: next.place })
+      world = next
+    }
+
+    if trail.record(part) is some(run) {
+      runs.push(run.parts.map(steps => steps.map(step => step.command.text()).join(" ")).join(", "))
+    }
+  }
+
+  runs
+}
+
+const morning = "north east east east north work"
+const evening = "south west west west south sleep"
+
+test "nothing is reported on a first day, though it goes east three times" {
+  expect reported("{to_work}, {to_bed}") == []
+}
+
+test "each crossing is reported once, when it has been repeated to its end" {
+  expect reported("{to_work}, {to_bed}, {to_work}, {to_bed}")
+    == ["north, east, east, east, north, work", "south, west, west, west, south, sleep"]
+}
+
+test "a run is reported when the clerk turns off it, unless it's too short" {
+  expect reported("{to_work}, {to_bed}, n, e, e, sit") == ["north, east, east"]
+  expect reported("{to_work}, {to_bed}, n, e, sit") == []
+}
+
+test "a lap is reported as soon as it has been done twice" {
+  lap = "east, east, south, west, west, north"
+  expect reported("n, e, {lap}, {lap}") == [lap]
+}
+
+test "the same commands in another place aren't a repeat" {
+  expect reported("n, look, talk, sit, e, look, talk, sit, w") == []
+}
+
+test "a habit is one part of a larger run" {
+  expect reported("{to_work}, {to_bed}, n e e, e, n, work")
+    == ["north east east, east, north, work"]
+}
+
+test "whole crossings join into days, and never from an evening into a morning" {
+  expect reported("{to_work}, {to_bed}, {to_work}, {evening}, {morning}, {evening}")
+    == ["north, east, east, east, north, work", "{morning}, {evening}"]
+}
