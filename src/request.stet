@@ -1,4 +1,5 @@
 // Reads what the player typed.
+import printf
 import unicode
 import ./park { Direction }
 import ./regulars { Regular }
@@ -7,6 +8,9 @@ import ./world { Command }
 pub type Request =
   | act(Command)
   | address(Regular, Command)
+  | accept(name: Text?)
+  | decline
+  | habits
   | pockets
   | notebook
   | map
@@ -26,6 +30,11 @@ pub fn parse(line: Str) -> Request {
     [] => :nothing
     ["talk" | "speak" | "greet", ..] if regulars.called(words[words.size - 1]) is some(regular) =>
       :address(regular, :talk)
+    ["call" | "name", "it" | "this" | "that", ..] => :accept(name: phrase(words[2..]))
+    ["call" | "name", ..] => :accept(name: phrase(words[1..]))
+    ["yes" | "y"] => :accept(name: none)
+    ["no"] => :decline
+    ["habits"] => :habits
     ["pockets" | "inventory" | "i"] => :pockets
     ["notebook" | "notes" | "journal"] => :notebook
     ["map"] => :map
@@ -33,6 +42,14 @@ pub fn parse(line: Str) -> Request {
     ["quit" | "q" | "exit"] => :quit
     else => :unknown
   }
+}
+
+// A habit's name can't be something that already has a meaning.
+pub fn is_free_name(name: Str) -> Bool { parse(name) == :unknown }
+
+// A name is printed back, so it mustn't be able to control the terminal.
+fn phrase(words: [Str]) -> Text? {
+  if words.is_empty() { none } else { printf.replace_control_chars(words.join(" ")) }
 }
 
 fn parse_command(words: [Str]) -> Command? {
@@ -59,3 +76,4 @@ expect parse(each("l", "look at the ducks", "x bench")) == :act(:look)
 expect parse(" ") == :nothing
 expect parse("go") == :unknown
 expect parse(each("talk to Mr. Abbot", "greet the keeper")) == :address(:abbot, :talk)
+expect parse(each("Call it \"The  Usual\".", "name the usual")) == :accept(name: "the usual")

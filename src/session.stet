@@ -1,7 +1,8 @@
 // Answers each line that the player types.
 import ./calendar
 import ./dramas
-import ./game { Game }
+import ./game { Game, News }
+import ./habit_narration
 import ./narration
 import ./page { Page }
 import ./park
@@ -20,6 +21,8 @@ const help = """
   talk                       have a word with whoever is here
   buy bun, eat, feed ducks   buns are sold at the kiosk
   work, sleep                at the office, and at home
+  call it NAME, no           take up the habit on offer, or turn it down
+  habits                     your habits, and what each is made of
   notebook                   all that you have noticed
   map, pockets, help, quit   these take no time
   """
@@ -45,6 +48,9 @@ pub fn Session.answer(edit self, line: Str) -> Text {
     :act(command) => @act(command, edit page)
     :address(regular, command) if regular.haunt == @game.world.place => @act(command, edit page)
     :address(regular, _) => page.say("{regular.title} is usually {regular.haunt.whereabouts()}.")
+    :accept(name) => @accept(name, edit page)
+    :decline => @decline(edit page)
+    :habits => @list_habits(edit page)
     :pockets =>
       page.say("You have a latchkey{if @game.world.has_bun { " and a bun" } else { "" }}.")
     :notebook => @read_notebook(edit page)
@@ -69,12 +75,43 @@ fn Session.status(self) -> Text {
 
 fn Session.act(edit self, command: Command, edit page: Page) {
   before = @game.world
-  notes = @game.act(command) catch obstacle {
+  news = @game.act(command) catch obstacle {
     return page.say("You can't: {narration.reason(obstacle)}.")
   }
 
   page.say(narration.deed(command, before, @game.world))
-  for note in notes { page.say(note.text()) }
+  @tell(news, edit page)
+}
+
+fn Session.tell(self, news: News, edit page: Page) {
+  for note in news.notes { page.say(note.text()) }
+  if news.offer is some(run) and not @is_over() {
+    page.say(habit_narration.offer(run, @game.habits))
+  }
+}
+
+fn Session.accept(edit self, chosen: Text?, edit page: Page) {
+  if @game.habits.on_offer is none {
+    return page.say(habit_narration.naming_problem(:nothing_offered))
+  }
+
+  name = chosen else return page.say("It needs a name: CALL IT, and then whatever you like.")
+  if not request.is_free_name(name) { return page.say("\"{name}\" already means something else.") }
+
+  @game.accept_offer(name) catch e { return page.say(habit_narration.naming_problem(e)) }
+  page.say("Your feet have it by heart. From now on, you need only say \"{name}\".")
+}
+
+fn Session.decline(edit self, edit page: Page) {
+  @game.decline_offer() catch e { return page.say(habit_narration.naming_problem(e)) }
+  page.say("You will go on doing it on purpose.")
+}
+
+fn Session.list_habits(self, edit page: Page) {
+  known = @game.habits
+  if known.by_name.is_empty() { page.say("You have no habits, that you know of.") }
+  for name, run in known.by_name { page.say(habit_narration.definition(name, run, known)) }
+  if known.on_offer is some(run) { page.say(habit_narration.offer(run, known)) }
 }
 
 fn Session.read_notebook(self, edit page: Page) {

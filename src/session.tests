@@ -37,3 +37,38 @@ test "a regular talks of the latest change" {
   stay_in(edit story, 5)
   expect play(edit story, "n, talk").contains("Bait")
 }
+
+// On the evening of day 2, at the office, with the morning's walk on offer.
+fn with_an_offer() -> Session {
+  var story = Session.new()
+  expect play(edit story, "{to_work}, {to_bed}, {to_work}")
+    .contains("You have done this before: north, east, east, east, north, work.")
+  story
+}
+
+test "an offer is named once, with a name that means nothing else" {
+  var story = with_an_offer()
+  expect play(edit story, "yes").starts_with("It needs a name")
+  expect play(edit story, "call it {each("north", "quit", "call it")}").contains("already means")
+  expect play(edit story, "call it In").contains("you need only say \"in\"")
+  expect play(edit story, "call it twice").starts_with("Nothing is on offer.")
+  expect play(edit story, "{to_bed}, call it in").starts_with("You already have a habit")
+  expect play(edit story, "habits")
+    .starts_with("\"in\", from home: north, east, east, east, north, work. * You have done")
+}
+
+test "a run isn't announced again once it's a habit, or has been turned down" {
+  var story = with_an_offer()
+  reply = each("call it in", "no")
+  expect not play(edit story, "{reply}, {to_bed}, {to_work}").contains("done this before")
+
+  // A run that was turned down can still be taken up. Otherwise last night's offer stands.
+  on_offer = if reply == "no" { "north, east" } else { "south, west" }
+  expect play(edit story, "habits").contains("done this before: {on_offer}")
+}
+
+test "mistakes and commands that take no time aren't part of a run" {
+  var story = Session.new()
+  expect play(edit story, "{to_work}, {to_bed}, n, n, e, map, e, xyzzy, e, sleep, n, work")
+    .contains("before: north, east, east, east, north, work.")
+}
