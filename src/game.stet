@@ -3,7 +3,7 @@ import ./attention { Attention, Note }
 import ./drama { Change }
 import ./habits { Habits }
 import ./trail { Run, Trail }
-import ./world { Command, Step, World }
+import ./world { Command, Step, Stop, World }
 
 pub type Game {
   pub readonly world: World = World.new(),
@@ -15,6 +15,11 @@ pub type Game {
 // What there is to tell the player, besides what the clerk did.
 pub data News { notes: List<Note>, offer: Run? }
 
+// `steps` has all of the habit's steps, even if it was stopped.
+pub data Outing { steps: List<Step>, stop: Stop?, news: News }
+
+pub data UnknownHabit {}
+
 pub fn Game.new(take changes: List<Change>) -> Game { Game { attention: Attention.new(changes) } }
 
 // Carries out a command that was typed by hand, or fails with what's in its way.
@@ -25,6 +30,16 @@ pub fn Game.act(edit self, command: Command) -> News {
   @world = @world.after(command)
   offer = @record([Step { from, command, to: @world.place }])
   News { notes: @look_up(), offer }
+}
+
+// The clerk notices nothing on the way, but looks up if something stops the habit.
+pub fn Game.follow_habit(edit self, name: Str) -> Outing {
+  habit = @habits.by_name.get(name) else fail UnknownHabit {}
+  steps = habit.steps()
+  stop = @world.follow(steps)
+  notes: List<Note> = if stop is none { [] } else { @look_up() }
+  offer = @record(steps[..stop?.at else steps.size])
+  Outing { steps, stop, news: News { notes, offer } }
 }
 
 pub fn Game.accept_offer(edit self, name: Str) { @habits.accept(name) }

@@ -1,7 +1,8 @@
 // The words for habits.
 import ./habits { Habits, NamingError }
+import ./narration
 import ./trail { Run }
-import ./world { Step }
+import ./world { Step, Stop, World }
 
 fn spelled_out(steps: [Step]) -> Text { steps.map(step => step.command.text()).join(", ") }
 
@@ -28,6 +29,44 @@ pub fn definition(name: Str, run: Run, known: Habits) -> Text {
   full = spelled_out(steps)
   expansion = if brief == full { "" } else { " In full: {full}." }
   "\"{name}\", from {steps[0].from.title}: {brief}.{expansion}"
+}
+
+const preoccupations: List<Text> = [
+  "thinking about carbon paper",
+  "carrying a seven",
+  "with your eyes on your boots",
+  "composing a firm reply to something said last March",
+  "wondering whether that was your last clean collar",
+  "with four bars of an advertisement going round in your head",
+  "thinking of nothing, and thinking it smoothly",
+  "working a crumb out of the seam of your pocket",
+  "like a letter going through the post",
+  "trying to remember the other word for ledger",
+  "some way behind your own hat",
+  "pricing a winter overcoat",
+  "without being consulted",
+]
+
+// The single sentence that a habit gets, however long it is. `turn` varies the wording.
+pub fn blur(name: Str, steps: [Step], before: World, after: World, turn: Size) -> Text {
+  nights = after.time.day - before.time.day
+  when = if nights > 1 {
+    "{nights} mornings later"
+  } else if nights == 1 {
+    "the next morning"
+  } else if steps.any(step => step.command == :work) {
+    "with the day's work done"
+  } else {
+    "{(after.time.minute - before.time.minute).with_noun("minute", "minutes")} later"
+  }
+
+  thought = preoccupations[turn % preoccupations.size]
+  "You go through \"{name}\", {thought}, and find yourself {after.place.whereabouts()} {when}."
+}
+
+pub fn interruption(name: Str, steps: [Step], stop: Stop) -> Text {
+  step = "step {stop.at + 1} of {steps.size} ({steps[stop.at].command.text()})"
+  "\"{name}\" stops at {step}: {narration.reason(stop.obstacle)}."
 }
 
 pub table naming_problem(error: NamingError) -> Str {

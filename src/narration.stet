@@ -63,6 +63,7 @@ pub fn reason(obstacle: Obstacle) -> Text {
     :dark(some(way)) => "the keeper has rung the dusk bell, and your way home is {way.name}"
     :dark(none) => "it's dark, and there's nothing left of the day but sleep"
     :only_at(place) => "you only do that {place.whereabouts()}"
+    :begins_at(place) => "it begins {place.whereabouts()}, and you aren't there"
     :nobody_here => "there's nobody here with time to talk"
     :away(regular) => "{regular.title} isn't here today"
     :no_bun => "you have no bun"

@@ -10,6 +10,7 @@ pub type Request =
   | address(Regular, Command)
   | accept(name: Text?)
   | decline
+  | follow(name: Text)
   | habits
   | pockets
   | notebook
@@ -17,7 +18,6 @@ pub type Request =
   | help
   | quit
   | nothing
-  | unknown
 
 const separators = ascii_set(" \t\r.,;:!?\"")
 
@@ -30,9 +30,10 @@ pub fn parse(line: Str) -> Request {
     [] => :nothing
     ["talk" | "speak" | "greet", ..] if regulars.called(words[words.size - 1]) is some(regular) =>
       :address(regular, :talk)
+    ["yes" | "y" | "call" | "name"] | ["call" | "name", "it" | "this" | "that"] =>
+      :accept(name: none)
     ["call" | "name", "it" | "this" | "that", ..] => :accept(name: phrase(words[2..]))
     ["call" | "name", ..] => :accept(name: phrase(words[1..]))
-    ["yes" | "y"] => :accept(name: none)
     ["no"] => :decline
     ["habits"] => :habits
     ["pockets" | "inventory" | "i"] => :pockets
@@ -40,17 +41,16 @@ pub fn parse(line: Str) -> Request {
     ["map"] => :map
     ["help"] => :help
     ["quit" | "q" | "exit"] => :quit
-    else => :unknown
+    ["do", _, ..] => :follow(name: phrase(words[1..]))
+    else => :follow(name: phrase(words))
   }
 }
 
 // A habit's name can't be something that already has a meaning.
-pub fn is_free_name(name: Str) -> Bool { parse(name) == :unknown }
+pub fn is_free_name(name: Str) -> Bool { parse(name) == :follow(name: name) }
 
 // A name is printed back, so it mustn't be able to control the terminal.
-fn phrase(words: [Str]) -> Text? {
-  if words.is_empty() { none } else { printf.replace_control_chars(words.join(" ")) }
-}
+fn phrase(words: [Str]) -> Text { printf.replace_control_chars(words.join(" ")) }
 
 fn parse_command(words: [Str]) -> Command? {
   match words {
@@ -74,6 +74,6 @@ fn parse_direction(word: Str) -> Direction? {
 expect parse(each("n", "North", "  go  north. ", "walk n")) == :act(:go(:north))
 expect parse(each("l", "look at the ducks", "x bench")) == :act(:look)
 expect parse(" ") == :nothing
-expect parse("go") == :unknown
+expect parse(each("go", "do go", "\"Go\"")) == :follow(name: "go")
 expect parse(each("talk to Mr. Abbot", "greet the keeper")) == :address(:abbot, :talk)
 expect parse(each("Call it \"The  Usual\".", "name the usual")) == :accept(name: "the usual")

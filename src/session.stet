@@ -1,7 +1,7 @@
 // Answers each line that the player types.
 import ./calendar
 import ./dramas
-import ./game { Game, News }
+import ./game { Game, News, Outing }
 import ./habit_narration
 import ./narration
 import ./page { Page }
@@ -22,12 +22,13 @@ const help = """
   buy bun, eat, feed ducks   buns are sold at the kiosk
   work, sleep                at the office, and at home
   call it NAME, no           take up the habit on offer, or turn it down
+  NAME, do NAME              follow a habit, in half the time
   habits                     your habits, and what each is made of
   notebook                   all that you have noticed
   map, pockets, help, quit   these take no time
   """
 
-pub type Session { game: Game, has_quit: Bool = false }
+pub type Session { game: Game, habits_followed: Size = 0, has_quit: Bool = false }
 
 pub fn Session.new() -> Session { Session { game: Game.new(dramas.all_changes()) } }
 
@@ -50,6 +51,7 @@ pub fn Session.answer(edit self, line: Str) -> Text {
     :address(regular, _) => page.say("{regular.title} is usually {regular.haunt.whereabouts()}.")
     :accept(name) => @accept(name, edit page)
     :decline => @decline(edit page)
+    :follow(name) => @follow(name, edit page)
     :habits => @list_habits(edit page)
     :pockets =>
       page.say("You have a latchkey{if @game.world.has_bun { " and a bun" } else { "" }}.")
@@ -61,7 +63,6 @@ pub fn Session.answer(edit self, line: Str) -> Text {
       page.say("The park goes on without you.")
     }
     :nothing => {}
-    :unknown => page.say("That isn't something you know how to do. (Try HELP.)")
   }
 
   if not @is_over() { page.show(@status()) }
@@ -80,6 +81,22 @@ fn Session.act(edit self, command: Command, edit page: Page) {
   }
 
   page.say(narration.deed(command, before, @game.world))
+  @tell(news, edit page)
+}
+
+fn Session.follow(edit self, name: Str, edit page: Page) {
+  before = @game.world
+  Outing { steps, stop, news } = @game.follow_habit(name) catch game.UnknownHabit {} {
+    return page.say("That isn't something you know how to do. (Try HELP.)")
+  }
+
+  taken = steps[..stop?.at else steps.size]
+  if not taken.is_empty() {
+    page.say(habit_narration.blur(name, taken, before, @game.world, @habits_followed))
+    @habits_followed += 1
+  }
+
+  if stop is some(short) { page.say(habit_narration.interruption(name, steps, short)) }
   @tell(news, edit page)
 }
 

@@ -72,3 +72,52 @@ test "mistakes and commands that take no time aren't part of a run" {
   expect play(edit story, "{to_work}, {to_bed}, n, n, e, map, e, xyzzy, e, sleep, n, work")
     .contains("before: north, east, east, east, north, work.")
 }
+
+// On the morning of day 4, at home, with the habits "in", "out" and "day".
+fn with_habits() -> Session {
+  var story = with_an_offer()
+  expect play(edit story, "call it in, {to_bed}, call it out, in, out")
+    .contains("You have done this before: \"in\", \"out\".")
+  _ = play(edit story, "call it day")
+  story
+}
+
+test "a habit gets one sentence, and takes half the time" {
+  var story = Session.new()
+  expect play(edit story, "{to_work}, {to_bed}, n, e, e, w, call it bridge, w, s")
+    .contains("9:01 am")
+  expect play(edit story, "bridge")
+    == "You go through \"bridge\", thinking about carbon paper, and find yourself on the footbridge"
+      + " 9 minutes later. * You have done this before: west, west, south. CALL IT something?"
+      + " [Day 2, 9:10 am, on the footbridge]"
+}
+
+test "a habit of habits expands to all of their commands" {
+  var story = with_habits()
+  expect play(edit story, "habits").contains(
+    "\"day\", from home: \"in\", \"out\". In full: north, east, east, east, north, work,"
+      + " south, west, west, west, south, sleep."
+  )
+  expect play(edit story, "do day").ends_with("[Day 5, 8:25 am, at home]")
+}
+
+test "a habit stops at the fallen tree, says why, and the clerk looks up" {
+  var story = with_habits()
+  answer = play(edit story, "day, day, day, day, day")
+  expect answer.contains("\"day\" stops at step 3 of 12 (east): a fallen alder has shut")
+  expect answer.contains("The gale has taken the schooner") and not answer.contains("Abbot")
+  expect answer.ends_with("[Day 8, 8:31 am, at the pond]")
+}
+
+test "a habit doesn't begin in the wrong place" {
+  var story = with_habits()
+  expect play(edit story, "n, e, in")
+    == "\"in\" stops at step 1 of 6 (north): it begins at home, and you aren't there."
+      + " [Day 4, 8:37 am, at the pond]"
+}
+
+test "a scene that a habit passed over is found later by its trace" {
+  var story = with_habits()
+  expect not play(edit story, "day, day").contains("saucer")
+  expect play(edit story, "n").contains("There is a saucer behind the water butt")
+}

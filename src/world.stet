@@ -23,7 +23,9 @@ pub fn Command.text(self) -> Text {
 // A command that was carried out, with where the clerk stood before and after it.
 pub data Step { from: Place, command: Command, to: Place }
 
-// Working and sleeping last until a set hour instead.
+pub type Pace = by_hand | by_habit
+
+// By hand. Working and sleeping last until a set hour instead.
 table minutes(command: Command) -> Int {
   :go(_)                => 6
   :look or :buy or :eat => 2
@@ -38,6 +40,7 @@ pub type Obstacle =
   | bridge_closed
   | dark(way_home: Direction?)
   | only_at(Place)
+  | begins_at(Place)
   | nobody_here
   | away(Regular)
   | no_bun
@@ -51,7 +54,11 @@ pub type World {
   pub readonly time: Time,
   pub readonly place: Place = :home,
   pub readonly has_bun: Bool = false,
+  pub readonly minutes_saved: Int = 0,
 }
+
+// Where a habit stopped: `at` is the position of the step that couldn't be taken.
+pub data Stop { at: Size, obstacle: Obstacle }
 
 pub fn World.new() -> World { World { time: morning(1) } }
 
@@ -106,11 +113,13 @@ pub fn World.obstacle(self, command: Command) -> Obstacle? {
 }
 
 // An impossible command changes nothing.
-pub fn World.after(self, command: Command) -> World {
+pub fn World.after(self, command: Command, pace: Pace = :by_hand) -> World {
   if @obstacle(command) is not none { return self }
 
   var next = self
-  next.time.minute += minutes(command)
+  saved = if pace == :by_habit { minutes(command) / 2 } else { 0 }
+  next.time.minute += minutes(command) - saved
+  next.minutes_saved += saved
   match command {
     :go(way) => next.place = neighbor(@place, way) else panic("there's a path")
     :look | :sit | :talk => {}
@@ -121,6 +130,21 @@ pub fn World.after(self, command: Command) -> World {
   }
 
   next
+}
+
+// A habit's step belongs to the place where it was learned.
+pub fn World.obstacle_to(self, step: Step) -> Obstacle? {
+  if @place == step.from { @obstacle(step.command) } else { :begins_at(step.from) }
+}
+
+// Takes the steps by habit, as far as the first that's impossible.
+pub fn World.follow(edit self, steps: [Step]) -> Stop? {
+  for at, step in steps {
+    if @obstacle_to(step) is some(obstacle) { return Stop { at, obstacle } }
+    self = @after(step.command, :by_habit)
+  }
+
+  none
 }
 
 // At most this many walks lie between a place and home, with or without the footbridge.
