@@ -42,6 +42,14 @@ pub fn Game.follow_habit(edit self, name: Str) -> Outing {
   Outing { steps, stop, news: News { notes, offer } }
 }
 
+// Gives a habit up, and pays attention to the whole of its route.
+pub fn Game.break_habit(edit self, name: Str) -> List<Note> {
+  habit = @habits.by_name.get(name) else fail UnknownHabit {}
+  notes = @attention.notice(habit.places(), @world.time)
+  @habits.forget(name)
+  notes
+}
+
 pub fn Game.accept_offer(edit self, name: Str) { @habits.accept(name) }
 
 pub fn Game.decline_offer(edit self) { @habits.decline() }

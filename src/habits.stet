@@ -45,3 +45,5 @@ pub fn Habits.decline(edit self) {
   run = @on_offer else fail NamingError.nothing_offered
   @declined.push_unique(run.steps())
 }
+
+pub fn Habits.forget(edit self, name: Str) { @by_name.retain((other, _) => other != name) }

@@ -11,6 +11,7 @@ pub type Request =
   | accept(name: Text?)
   | decline
   | follow(name: Text)
+  | give_up(name: Text)
   | habits
   | pockets
   | notebook
@@ -35,7 +36,8 @@ pub fn parse(line: Str) -> Request {
     ["call" | "name", "it" | "this" | "that", ..] => :accept(name: phrase(words[2..]))
     ["call" | "name", ..] => :accept(name: phrase(words[1..]))
     ["no"] => :decline
-    ["habits"] => :habits
+    ["break", _, ..] => :give_up(name: phrase(words[1..]))
+    ["habits" | "do" | "break"] => :habits
     ["pockets" | "inventory" | "i"] => :pockets
     ["notebook" | "notes" | "journal"] => :notebook
     ["map"] => :map

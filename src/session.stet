@@ -1,4 +1,5 @@
 // Answers each line that the player types.
+import unicode
 import ./calendar
 import ./dramas
 import ./game { Game, News, Outing }
@@ -23,6 +24,7 @@ const help = """
   work, sleep                at the office, and at home
   call it NAME, no           take up the habit on offer, or turn it down
   NAME, do NAME              follow a habit, in half the time
+  break NAME                 give a habit up, and see what it was hiding
   habits                     your habits, and what each is made of
   notebook                   all that you have noticed
   map, pockets, help, quit   these take no time
@@ -52,6 +54,7 @@ pub fn Session.answer(edit self, line: Str) -> Text {
     :accept(name) => @accept(name, edit page)
     :decline => @decline(edit page)
     :follow(name) => @follow(name, edit page)
+    :give_up(name) => @give_up(name, edit page)
     :habits => @list_habits(edit page)
     :pockets =>
       page.say("You have a latchkey{if @game.world.has_bun { " and a bun" } else { "" }}.")
@@ -117,11 +120,29 @@ fn Session.accept(edit self, chosen: Text?, edit page: Page) {
 
   @game.accept_offer(name) catch e { return page.say(habit_narration.naming_problem(e)) }
   page.say("Your feet have it by heart. From now on, you need only say \"{name}\".")
+  if @game.habits.by_name.size == 1 {
+    page.say("(If you ever wonder what you're walking past, BREAK {unicode.upper(name)}.)")
+  }
 }
 
 fn Session.decline(edit self, edit page: Page) {
   @game.decline_offer() catch e { return page.say(habit_narration.naming_problem(e)) }
   page.say("You will go on doing it on purpose.")
+}
+
+fn Session.give_up(edit self, name: Str, edit page: Page) {
+  notes = @game.break_habit(name) catch game.UnknownHabit {} {
+    return page.say("You have no habit called \"{name}\".")
+  }
+
+  page.say(
+    "You give up \"{name}\". For once you go over its ground in your mind, a yard at a time."
+  )
+  if notes.is_empty() {
+    page.say("If anything has happened there, it has left no trace.")
+  }
+
+  for paragraph in narration.by_place(notes) { page.say(paragraph) }
 }
 
 fn Session.list_habits(self, edit page: Page) {

@@ -121,3 +121,34 @@ test "a scene that a habit passed over is found later by its trace" {
   expect not play(edit story, "day, day").contains("saucer")
   expect play(edit story, "n").contains("There is a saucer behind the water butt")
 }
+
+test "breaking a habit reveals what remains along its route, once" {
+  var story = with_habits()
+  answer = play(edit story, "day, day, day, day, break in")
+  expect answer.contains("AT THE LODGE There is a saucer")  // A trace.
+  expect answer.contains("AT THE POND The gale has taken")  // Today's scene.
+  expect answer.contains("AT THE KIOSK There is knitting")
+  expect not answer.contains("isthmus")     // This has blown away.
+  expect not answer.contains("GLASSHOUSE")  // This isn't on the route.
+  expect not answer.contains("MISSING")     // This hasn't happened yet.
+
+  expect play(edit story, "break out").contains("it has left no trace")
+  expect play(edit story, "break in").starts_with("You have no habit called \"in\".")
+  expect play(edit story, "in").starts_with("That isn't something you know how to do.")
+}
+
+test "a larger habit is unchanged when one inside it is broken, and the name reused" {
+  var story = with_habits()
+  _ = play(edit story, "break in, n, look, s, n, look, s, call it in")
+  expect play(edit story, "habits")
+    .contains("\"day\", from home: north, east, east, east, north, work, \"out\".")
+  expect play(edit story, "in, day").ends_with("[Day 5, 8:25 am, at home]")
+}
+
+test "the steps that a stopped habit did take are learned as part of the detour" {
+  var story = with_habits()
+  detour = "in, s, e, e, n, n, work"
+  _ = play(edit story, "day, day, day, day, {detour}, s, s, w, w, n, w, s, sleep")
+  expect play(edit story, detour)
+    .contains("before: north, east, south, east, east, north, north, work.")
+}

@@ -2,6 +2,7 @@
 //
 // A run grows for as long as all of it has been done before, and is reported once, when it ends.
 // Reporting it at every step would bury the story in offers.
+import ./park { Place }
 import ./world { Step }
 
 const fewest_steps = 3
@@ -10,6 +11,12 @@ const fewest_steps = 3
 pub data Run { parts: List<List<Step>> = [] }
 
 pub fn Run.steps(self) -> List<Step> { @parts.flat_map(part => part) }
+
+// Every place on the route, including both of its ends.
+pub fn Run.places(self) -> List<Place> {
+  steps = @steps()
+  Place.all.filter(place => steps.any(step => step.from == place or step.to == place))
+}
 
 fn Run.is_worth_offering(self) -> Bool { @parts.size >= 2 and @steps().size >= fewest_steps }
 
