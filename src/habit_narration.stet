@@ -1,6 +1,7 @@
 // The words for habits.
 import ./habits { Habits, NamingError }
 import ./narration
+import ./park { Place }
 import ./trail { Run }
 import ./world { Step, Stop, World }
 
@@ -13,6 +14,8 @@ fn outline(run: Run, known: Habits) -> Text {
   parts.join(", ")
 }
 
+fn start(run: Run) -> Place { run.steps()[0].from }
+
 pub fn offer(run: Run, known: Habits) -> Text {
   how = if known.by_name.is_empty() {
     "To make a habit of it, give it a name, as in CALL IT THE USUAL. Or say NO."
@@ -20,15 +23,14 @@ pub fn offer(run: Run, known: Habits) -> Text {
     "CALL IT something?"
   }
 
-  "* You have done this before: {outline(run, known)}. {how}"
+  "* You have done this before: {outline(run, known)}. It begins {start(run).whereabouts()}. {how}"
 }
 
 pub fn definition(name: Str, run: Run, known: Habits) -> Text {
-  steps = run.steps()
   brief = outline(run, known)
-  full = spelled_out(steps)
+  full = spelled_out(run.steps())
   expansion = if brief == full { "" } else { " In full: {full}." }
-  "\"{name}\", from {steps[0].from.title}: {brief}.{expansion}"
+  "\"{name}\", from {start(run).title}: {brief}.{expansion}"
 }
 
 const preoccupations: List<Text> = [

@@ -2,12 +2,15 @@
 import ./attention { Note }
 import ./calendar { Time, office_opens, weather }
 import ./dramas
-import ./park { Direction, Place, neighbor }
+import ./park { Direction, neighbor }
+import ./regulars
 import ./world { Command, Obstacle, World }
 
-pub fn deed(command: Command, before: World, after: World) -> Text {
+// A familiar place is described briefly, so that what has changed there stands out.
+pub fn deed(command: Command, before: World, after: World, is_familiar: Bool) -> Text {
   match command {
     :go(_) if after.is_dark() => "You come {after.place.destination()} in the last of the light."
+    :go(_) if is_familiar => "You come {after.place.destination()}. {bearings(after)}"
     :go(_) | :look => surroundings(after)
     :sit => "You sit for a while. {after.place.stillness()}"
     :talk => {
@@ -24,13 +27,24 @@ pub fn deed(command: Command, before: World, after: World) -> Text {
 }
 
 pub fn surroundings(world: World) -> Text {
-  company = if world.company() is some(who) { "{who.title}, the {who.role}, is here." } else { "" }
-  "{world.place.description()} {company} {exits(world.place)}"
+  company = if world.company() is some(who) { "{who.title}, {who.role}, is here." } else { "" }
+  "{world.place.description()} {company} {bearings(world)}"
 }
 
-fn exits(place: Place) -> Text {
-  ways = Direction.all.filter_map(way => "{way.name} is {(try neighbor(place, way)).title}")
+fn bearings(world: World) -> Text {
+  ways = Direction.all.filter_map(way => {
+    place = try neighbor(world.place, way)
+    "{way.name} is {place.title}{if world.is_shut(place) { " (shut)" } else { "" }}"
+  })
+
   "{capitalized(ways.join(", "))}."
+}
+
+// What a second look shows: the latest change here, even if it has been noticed already.
+pub fn second_look(world: World) -> Text? {
+  drama = dramas.of(try regulars.at(world.place))
+  latest = try drama.latest(world.time)
+  latest.sight(world.time)
 }
 
 fn reception(arrival: Time) -> Text {
@@ -75,4 +89,4 @@ pub fn reason(obstacle: Obstacle) -> Text {
   }
 }
 
-pub fn capitalized(text: Str) -> Text { text[..1].upper_ascii() + text[1..] }
+fn capitalized(text: Str) -> Text { text[..1].upper_ascii() + text[1..] }

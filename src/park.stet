@@ -66,9 +66,9 @@ pub fn Place.description(self) -> Str {
     :office => "Harker & Lyle, Marine Assurance. Your stool is the third from the stove."
     :glasshouse =>
       "Warm, wet air, and palms that stoop to fit the roof. Something is always dripping."
-    :bandstand => "Eight iron pillars under a roof like a jelly mould. The chairs are stacked away."
+    :bandstand => "Eight iron pillars under a roof like a jelly mould. The season is over."
     :chess_tables => "Three stone tables under a plane tree, their squares worn pale by sleeves."
-    :rose_walk => "A long pergola with a bench halfway. The roses are making their last effort."
+    :rose_walk => "A long brick pergola, out of the wind, with a bench halfway along it."
   }
 }
 

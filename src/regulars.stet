@@ -1,15 +1,15 @@
 // The people who are in the park every day, or nearly.
 import ./park { Place }
 
-pub table Regular | title: Str     | role: Str      | haunt: Place {
-  abbot           | "Mr Abbot"     | "park keeper"  | :lodge
-  wilf            | "Wilf"         | "small boy"    | :pond
-  okafor          | "Nurse Okafor" | "night nurse"  | :footbridge
-  pell            | "Mrs Pell"     | "tea lady"     | :kiosk
-  quill           | "Miss Quill"   | "gardener"     | :glasshouse
-  edie            | "Edie"         | "laundry girl" | :bandstand
-  sokol           | "Mr Sokol"     | "old tailor"   | :chess_tables
-  finch           | "Mr Finch"     | "piano tuner"  | :rose_walk
+pub table Regular | title: Str     | role: Str         | haunt: Place {
+  abbot           | "Mr Abbot"     | "the park keeper" | :lodge
+  wilf            | "Wilf"         | "a small boy"     | :pond
+  okafor          | "Nurse Okafor" | "the night nurse" | :footbridge
+  pell            | "Mrs Pell"     | "the tea lady"    | :kiosk
+  quill           | "Miss Quill"   | "the gardener"    | :glasshouse
+  edie            | "Edie"         | "a laundry girl"  | :bandstand
+  sokol           | "Mr Sokol"     | "an old tailor"   | :chess_tables
+  finch           | "Mr Finch"     | "a piano tuner"   | :rose_walk
 }
 
 // The days on which their dramas take them elsewhere.

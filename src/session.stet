@@ -6,7 +6,7 @@ import ./game { Game, News, Outing }
 import ./habit_narration
 import ./narration
 import ./page { Page }
-import ./park
+import ./park { Place }
 import ./request
 import ./world { Command }
 
@@ -30,7 +30,12 @@ const help = """
   map, pockets, help, quit   these take no time
   """
 
-pub type Session { game: Game, habits_followed: Size = 0, has_quit: Bool = false }
+pub type Session {
+  game: Game,
+  visited: List<Place> = [:home],
+  habits_followed: Size = 0,
+  has_quit: Bool = false,
+}
 
 pub fn Session.new() -> Session { Session { game: Game.new(dramas.all_changes()) } }
 
@@ -83,7 +88,13 @@ fn Session.act(edit self, command: Command, edit page: Page) {
     return page.say("You can't: {narration.reason(obstacle)}.")
   }
 
-  page.say(narration.deed(command, before, @game.world))
+  after = @game.world
+  page.say(narration.deed(command, before, after, is_familiar: @visited.has(after.place)))
+  @visited.push_unique(after.place)
+  if command == :look and news.notes.is_empty() and narration.second_look(after) is some(sight) {
+    page.say(sight)
+  }
+
   @tell(news, edit page)
 }
 

@@ -88,8 +88,8 @@ test "a habit gets one sentence, and takes half the time" {
     .contains("9:01 am")
   expect play(edit story, "bridge")
     == "You go through \"bridge\", thinking about carbon paper, and find yourself on the footbridge"
-      + " 9 minutes later. * You have done this before: west, west, south. CALL IT something?"
-      + " [Day 2, 9:10 am, on the footbridge]"
+      + " 9 minutes later. * You have done this before: west, west, south. It begins on the"
+      + " footbridge. CALL IT something? [Day 2, 9:10 am, on the footbridge]"
 }
 
 test "a habit of habits expands to all of their commands" {
@@ -151,4 +151,24 @@ test "the steps that a stopped habit did take are learned as part of the detour"
   _ = play(edit story, "day, day, day, day, {detour}, s, s, w, w, n, w, s, sleep")
   expect play(edit story, detour)
     .contains("before: north, east, south, east, east, north, north, work.")
+}
+
+test "a familiar place is described briefly, until the clerk looks again" {
+  var story = Session.new()
+  expect play(edit story, "n, e").starts_with("Brown water")
+  expect play(edit story, "w, e").starts_with("You come to the pond. North is the glasshouse")
+  answer = play(edit story, "look")
+  expect answer.starts_with("Brown water") and answer.count("Wilf is towing") == 1
+}
+
+test "the ways out show that the footbridge is shut" {
+  var story = Session.new()
+  stay_in(edit story, 7)
+  expect play(edit story, "n, e").contains("east is the footbridge (shut), west")
+}
+
+test "an offer says where its run begins" {
+  var story = Session.new()
+  expect play(edit story, "n, talk, e, talk, e, e, n, work, {to_bed}, {to_work}")
+    .contains("before: east, east, north, work. It begins at the pond.")
 }

@@ -71,12 +71,12 @@ pub fn World.company(self) -> Regular? {
   if is_away(regular, @time.day) { none } else { regular }
 }
 
-fn World.is_bridge_closed(self) -> Bool { 8 <= @time.day <= 10 }
+pub fn World.is_shut(self, place: Place) -> Bool { place == :footbridge and 8 <= @time.day <= 10 }
 
 fn World.way_home(self) -> Direction? {
   match @place {
     :home => none
-    :kiosk if @is_bridge_closed() => :south
+    :kiosk if @is_shut(:footbridge) => :south
     :lodge | :office | :glasshouse => :south
     :bandstand => :north
     :pond | :footbridge | :kiosk | :chess_tables | :rose_walk => :west
@@ -92,7 +92,7 @@ pub fn World.obstacle(self, command: Command) -> Obstacle? {
 
   match command {
     :go(way) if neighbor(@place, way) is none => :no_path
-    :go(way) if neighbor(@place, way) == :footbridge and @is_bridge_closed() => :bridge_closed
+    :go(way) if neighbor(@place, way) is some(next) and @is_shut(next) => :bridge_closed
     :talk if @company() is none => if regulars.at(@place) is some(regular) {
       :away(regular)
     } else {
