@@ -13,7 +13,7 @@ pub data Change {
   remark: Text,  // The regular says this, until the next change.
 }
 
-pub data Drama { small_talk: Text, changes: List<Change> }
+pub data Drama { small_talk: Text, changes: List<Change>, farewell: Text }
 
 // What there is to see of this change, if anything.
 pub fn Change.sight(self, now: Time) -> Str? {

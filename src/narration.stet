@@ -1,6 +1,6 @@
 // The words for what the clerk does by hand.
 import ./attention { Note }
-import ./calendar { Time, office_opens, weather }
+import ./calendar { weather }
 import ./dramas
 import ./park { Direction, neighbor }
 import ./regulars
@@ -20,7 +20,7 @@ pub fn deed(command: Command, before: World, after: World, is_familiar: Bool) ->
     :buy => "Mrs Pell picks you out the bun with the most currants, and you put it in your pocket."
     :eat => "You eat the bun. You count five currants, out of professional interest."
     :feed => "You share out the bun, and take some trouble to be fair to the duck with one foot."
-    :work => "{reception(before.time)} You copy out other people's shipwrecks until five."
+    :work => "{reception(before.minutes_late())} You copy out other people's shipwrecks until five."
     :sleep if after.is_over() => "You hang up your hat."
     :sleep => "You hang up your hat, eat something, and sleep. {weather(after.time.day)}"
   }
@@ -47,8 +47,7 @@ pub fn second_look(world: World) -> Text? {
   latest.sight(world.time)
 }
 
-fn reception(arrival: Time) -> Text {
-  late = arrival.minute - office_opens
+fn reception(late: Int) -> Text {
   if late > 0 {
     "You are {late.with_noun("minute", "minutes")} late, and Mr Lyle writes it down in green ink."
   } else if late > -10 {

@@ -2,6 +2,7 @@
 import unicode
 import ./calendar
 import ./dramas
+import ./ending
 import ./game { Game, News, Outing }
 import ./habit_narration
 import ./narration
@@ -73,7 +74,12 @@ pub fn Session.answer(edit self, line: Str) -> Text {
     :nothing => {}
   }
 
-  if not @is_over() { page.show(@status()) }
+  if @game.world.is_over() {
+    for paragraph in ending.paragraphs(@game.world, @game.attention) { page.say(paragraph) }
+  } else if not @has_quit {
+    page.show(@status())
+  }
+
   page.render()
 }
 

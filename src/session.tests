@@ -172,3 +172,34 @@ test "an offer says where its run begins" {
   expect play(edit story, "n, talk, e, talk, e, e, n, work, {to_bed}, {to_work}")
     .contains("before: east, east, north, work. It begins at the pond.")
 }
+
+test "a creature of habit leaves with a good reference and few friends" {
+  var story = with_habits()
+  long_day = "in, s, e, e, n, n, work, out, s, w, w, n, w, s, sleep"
+  _ = play(edit story, "day, day, day, day, {long_day}, {long_day}, {long_day}")
+  expect play(edit story, "day, ".repeat(9) + "day").contains("(work): Harker & Lyle have moved")
+
+  answer = play(edit story, "out")
+  expect story.is_over() and answer.ends_with("THE END")
+  expect answer.contains("One could set a clock by this clerk")
+  expect not answer.contains("Mr Abbot") and not answer.contains("GERANIUM")
+}
+
+test "a clerk who never goes out is a stranger to everyone" {
+  var story = Session.new()
+  stay_in(edit story, 19)
+  answer = play(edit story, "sleep")
+  expect answer.contains("One of them moves to let you by.")
+  expect answer.contains("Minutes saved, 0. Things noticed, 0.")
+  expect answer.contains("Still there, for anyone who looks, 13. Gone without trace, 27.")
+}
+
+test "everything can be seen by someone who goes everywhere" {
+  var story = Session.new(), answer = ""
+  for _ in 0..20 {
+    answer = play(edit story, "n, e, s, e, e, n, n, work, s, w, e, s, w, w, n, n, s, w, s, sleep")
+  }
+
+  expect answer.contains("Things noticed, 40.") and answer.contains("Gone without trace, 0.")
+  expect answer.contains("Mr Abbot opens both halves") and answer.contains("GERANIUM")
+}

@@ -1,5 +1,5 @@
 // What the clerk can do, and what comes of it.
-import ./calendar { Time, dusk, evening, last_day, morning, office_closes }
+import ./calendar { Time, dusk, evening, last_day, morning, office_closes, office_opens }
 import ./park { Direction, Place, neighbor }
 import ./regulars { Regular, is_away }
 
@@ -55,6 +55,7 @@ pub type World {
   pub readonly place: Place = :home,
   pub readonly has_bun: Bool = false,
   pub readonly minutes_saved: Int = 0,
+  pub readonly punctual_days: Int = 0,
 }
 
 // Where a habit stopped: `at` is the position of the step that couldn't be taken.
@@ -65,6 +66,9 @@ pub fn World.new() -> World { World { time: morning(1) } }
 pub fn World.is_over(self) -> Bool { @time.day > last_day }
 
 pub fn World.is_dark(self) -> Bool { @time.minute >= dusk }
+
+// This is negative before the office opens.
+pub fn World.minutes_late(self) -> Int { @time.minute - office_opens }
 
 pub fn World.company(self) -> Regular? {
   regular = try regulars.at(@place)
@@ -125,7 +129,10 @@ pub fn World.after(self, command: Command, pace: Pace = :by_hand) -> World {
     :look | :sit | :talk => {}
     :buy => next.has_bun = true
     :eat | :feed => next.has_bun = false
-    :work => next.time = evening(@time.day)
+    :work => {
+      if @minutes_late() <= 0 { next.punctual_days += 1 }
+      next.time = evening(@time.day)
+    }
     :sleep => next.time = morning(@time.day + 1)
   }
 

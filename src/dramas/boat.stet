@@ -87,4 +87,7 @@ pub const tale = Drama {
         """,
     },
   ],
+  farewell: """
+    Wilf asks where you are bound, and chalks it on the rim of the pond, with one R too many.
+    """,
 }

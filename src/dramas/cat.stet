@@ -86,4 +86,8 @@ pub const tale = Drama {
         """,
     },
   ],
+  farewell: """
+    Mr Abbot opens both halves of the gate for you, which is for mayors. He mentions that one of the
+    kittens is unclaimed, and has your expression.
+    """,
 }

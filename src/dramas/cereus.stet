@@ -86,4 +86,8 @@ pub const tale = Drama {
         """,
     },
   ],
+  farewell: """
+    Miss Quill comes out without her coat, and wedges a small pot under your arm. It is labelled
+    GERANIUM.
+    """,
 }

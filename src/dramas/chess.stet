@@ -87,4 +87,7 @@ pub const tale = Drama {
         """,
     },
   ],
+  farewell: """
+    Mr Sokol asks your first name, and writes it on his cuff. "I am asking everybody now," he says.
+    """,
 }

@@ -88,4 +88,8 @@ pub const tale = Drama {
         """,
     },
   ],
+  farewell: """
+    From the bandstand come seven bars of something lovely. You stop and wait, with the box cutting
+    into your fingers, and there is the eighth.
+    """,
 }

@@ -90,4 +90,8 @@ pub const tale = Drama {
         """,
     },
   ],
+  farewell: """
+    "Seven letters," Nurse Okafor calls from the bridge. "Begins with G, and I don't like saying
+    it."
+    """,
 }

@@ -85,4 +85,8 @@ pub const tale = Drama {
         """,
     },
   ],
+  farewell: """
+    Mrs Pell puts a bun on top of your box, where you can't refuse it. "Write to people," she says.
+    "Don't leave it."
+    """,
 }

@@ -88,4 +88,7 @@ pub const tale = Drama {
         """,
     },
   ],
+  farewell: """
+    Mr Finch looks over his shoulder, and puts something in your buttonhole. It is stolen.
+    """,
 }
