@@ -15,10 +15,31 @@ pub fn Attention.new(take changes: List<Change>) -> Attention { Attention { wait
 
 // Pays attention to these places, and returns what's new there.
 pub fn Attention.notice(edit self, places: [Place], now: Time) -> List<Note> {
+  claim (old self).reveals(places, now, result, self)
+
   found = @waiting.filter(change => change.shows(places, now))
   @waiting.retain(change => not change.shows(places, now))
 
   notes = found.map(change => Note { change, noticed: now })
   @notes.extend(notes)
   notes
+}
+
+// The notes are just the waiting changes that show at these places, and the rest go on waiting.
+pub spec fn Attention.reveals(
+  self,
+  places: [Place],
+  now: Time,
+  notes: [Note],
+  after: Attention,
+) -> Bool {
+  (every change in @waiting {
+    if change.shows(places, now) {
+      notes.has(Note { change, noticed: now }) and not after.waiting.has(change)
+    } else {
+      after.waiting.has(change)
+    }
+  })
+    and (every note in notes { @waiting.has(note.change) and note.change.shows(places, now) })
+    and (every change in after.waiting { @waiting.has(change) })
 }

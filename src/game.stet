@@ -24,6 +24,14 @@ pub fn Game.new(take changes: List<Change>) -> Game { Game { attention: Attentio
 
 // Carries out a command that was typed by hand, or fails with what's in its way.
 pub fn Game.act(edit self, command: Command) -> News {
+  claim fails == ((old @world).obstacle(command) is not none)
+  claim if fails { identical(self, old self) }
+  claim if succeeds {
+    (old @attention).reveals([@world.place], @world.time, result.notes, @attention)
+  }
+
+  claim identical(@habits.by_name, old @habits.by_name)
+
   if @world.obstacle(command) is some(obstacle) { fail obstacle }
 
   from = @world.place
@@ -34,6 +42,20 @@ pub fn Game.act(edit self, command: Command) -> News {
 
 // The clerk notices nothing on the way, but looks up if something stops the habit.
 pub fn Game.follow_habit(edit self, name: Str) -> Outing {
+  claim succeeds == (old @habits.by_name).has(name)
+  claim identical(@habits.by_name, old @habits.by_name)
+  claim if succeeds { result.steps == @habits.by_name[name].steps() }
+  claim if succeeds { (old @world).is_followed(result.steps, result.stop, @world) }
+
+  // Whatever it passed over is still waiting.
+  claim if succeeds and result.stop is none {
+    result.news.notes.is_empty() and identical(@attention, old @attention)
+  }
+
+  claim if succeeds and result.stop is not none {
+    (old @attention).reveals([@world.place], @world.time, result.news.notes, @attention)
+  }
+
   habit = @habits.by_name.get(name) else fail UnknownHabit {}
   steps = habit.steps()
   stop = @world.follow(steps)
@@ -44,13 +66,32 @@ pub fn Game.follow_habit(edit self, name: Str) -> Outing {
 
 // Gives a habit up, and pays attention to the whole of its route.
 pub fn Game.break_habit(edit self, name: Str) -> List<Note> {
+  claim succeeds == (old @habits.by_name).has(name)
+  claim if succeeds {
+    (old @attention).reveals((old @habits.by_name)[name].places(), @world.time, result, @attention)
+  }
+
+  // It never gives away what hasn't happened yet.
+  claim if succeeds {
+    every note in result { note.change.begins <= @world.time }
+  }
+
+  claim not @habits.by_name.has(name) and @habits.differs_only_in(name, old @habits)
+
   habit = @habits.by_name.get(name) else fail UnknownHabit {}
   notes = @attention.notice(habit.places(), @world.time)
   @habits.forget(name)
   notes
 }
 
-pub fn Game.accept_offer(edit self, name: Str) { @habits.accept(name) }
+pub fn Game.accept_offer(edit self, name: Str) {
+  claim succeeds == (old @habits.on_offer is not none and not (old @habits.by_name).has(name))
+  claim if succeeds { @habits.by_name.get(name) == old @habits.on_offer }
+  claim if fails { identical(@habits.by_name, old @habits.by_name) }
+  claim @habits.differs_only_in(name, old @habits)
+
+  @habits.accept(name)
+}
 
 pub fn Game.decline_offer(edit self) { @habits.decline() }
 

@@ -47,3 +47,9 @@ pub fn Habits.decline(edit self) {
 }
 
 pub fn Habits.forget(edit self, name: Str) { @by_name.retain((other, _) => other != name) }
+
+pub spec fn Habits.differs_only_in(self, name: Str, before: Habits) -> Bool {
+  every other: Text {
+    other == name or @by_name.get(other) == before.by_name.get(other)
+  }
+}

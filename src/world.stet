@@ -146,12 +146,54 @@ pub fn World.obstacle_to(self, step: Step) -> Obstacle? {
 
 // Takes the steps by habit, as far as the first that's impossible.
 pub fn World.follow(edit self, steps: [Step]) -> Stop? {
+  claim (old self).is_followed(steps, result, self)
+
   for at, step in steps {
+    invariant self == (old self).after_all(steps[..at])
+    invariant (old self).allows_all(steps[..at])
+
     if @obstacle_to(step) is some(obstacle) { return Stop { at, obstacle } }
     self = @after(step.command, :by_habit)
   }
 
   none
+}
+
+pub spec fn World.after_all(self, steps: [Step]) -> World {
+  last = steps.last() else return self
+  @after_all(steps[..steps.size - 1]).after(last.command, :by_habit)
+}
+
+// Each step is possible when its turn comes.
+pub spec fn World.allows_all(self, steps: [Step]) -> Bool {
+  last = steps.last() else return true
+  before = steps[..steps.size - 1]
+  @allows_all(before) and @after_all(before).obstacle_to(last) is none
+}
+
+// All of the steps were taken, or else exactly those before the first impossible one, whose
+// obstacle is the one given.
+pub spec fn World.is_followed(self, steps: [Step], stop: Stop?, end: World) -> Bool {
+  match stop {
+    none => @allows_all(steps) and end == @after_all(steps)
+    some(Stop { at, obstacle }) => at < steps.size
+      and @allows_all(steps[..at])
+      and end == @after_all(steps[..at])
+      and end.obstacle_to(steps[at]) == obstacle
+  }
+}
+
+// A step by habit does what it would by hand, and is quicker unless it lasts until a set hour.
+pub proof fn habit_only_saves_time(world: World, command: Command) {
+  require world.obstacle(command) is none
+
+  claim world.after(command, :by_habit).place == world.after(command).place
+  claim world.after(command, :by_habit).has_bun == world.after(command).has_bun
+  claim if command is :work | :sleep {
+    world.after(command, :by_habit).time == world.after(command).time
+  } else {
+    world.time < world.after(command, :by_habit).time < world.after(command).time
+  }
 }
 
 // At most this many walks lie between a place and home, with or without the footbridge.
