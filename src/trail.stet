@@ -22,13 +22,31 @@ pub fn Run.places(self) -> List<Place> {
 
 fn Run.is_worth_offering(self) -> Bool { @parts.size >= 2 and @steps().size >= fewest_steps }
 
-// Everything that the clerk has done is `earlier`, followed by `run`.
 pub type Trail { earlier: List<Step> = [], run: Run = Run {} }
+  claim occurs(@earlier, @run.steps())
+
+// Everything that the clerk has done.
+spec fn Trail.history(self) -> [Step] { @earlier + @run.parts.flat_map(part => part) }
+
+spec fn begins(steps: [Step], start: [Step]) -> Bool {
+  start.size <= steps.size and steps[..start.size] == start
+}
+
+spec fn occurs(steps: [Step], run: [Step]) -> Bool {
+  run.size == 0 or any at in 0..=steps.size { steps[at..].starts_with(run) }
+}
 
 pub fn Trail.new() -> Trail { Trail {} }
 
 // Adds what one typed line did. Returns a repeated run, if one has just ended.
 pub fn Trail.record(edit self, part: [Step]) -> Run? {
+  claim @history() == (old self).history() + part
+
+  // The run was done straight after the earlier steps, and once before that among them.
+  claim if result is some(run) {
+    begins(@history(), old @earlier + run.steps()) and occurs(old @earlier, run.steps())
+  }
+
   if part.is_empty() { return none }
 
   if @is_continued_by(part) {
@@ -71,6 +89,8 @@ fn ends_a_crossing(steps: [Step]) -> Bool {
 fn leaves_home(step: Step) -> Bool { step.from == :home and step.to != :home }
 
 fn contains(steps: [Step], run: [Step]) -> Bool {
+  claim result == occurs(steps, run)
+
   for at in 0..=steps.size {
     if steps[at..].starts_with(run) { return true }
   }
