@@ -33,7 +33,12 @@ spec fn begins(steps: [Step], start: [Step]) -> Bool {
 }
 
 spec fn occurs(steps: [Step], run: [Step]) -> Bool {
-  run.size == 0 or any at in 0..=steps.size { steps[at..].starts_with(run) }
+  run.size == 0 or any at in 0..=steps.size { begins(steps[at..], run) }
+}
+
+// The two times don't overlap.
+spec fn occurs_twice(steps: [Step], run: [Step]) -> Bool {
+  any at in 0..=steps.size { occurs(steps[..at], run) and begins(steps[at..], run) }
 }
 
 pub fn Trail.new() -> Trail { Trail {} }
@@ -41,13 +46,14 @@ pub fn Trail.new() -> Trail { Trail {} }
 // Adds what one typed line did. Returns a repeated run, if one has just ended.
 pub fn Trail.record(edit self, part: [Step]) -> Run? {
   claim @history() == (old self).history() + part
-
-  // The run was done straight after the earlier steps, and once before that among them.
-  claim if result is some(run) {
-    begins(@history(), old @earlier + run.steps()) and occurs(old @earlier, run.steps())
-  }
+  claim if result is some(run) { occurs_twice(@history(), run.steps()) }
 
   if part.is_empty() { return none }
+
+  // A run that is too short to offer mustn't use up the first step of a real one.
+  if @run.parts.size >= 2 and not @run.is_worth_offering() and not @is_continued_by(part) {
+    @shorten_run()
+  }
 
   if @is_continued_by(part) {
     @run.parts.push(part)
@@ -55,7 +61,7 @@ pub fn Trail.record(edit self, part: [Step]) -> Run? {
   }
 
   ended = @end_run()
-  if contains(@earlier, part) { @run.parts.push(part) } else { @earlier.extend(part) }
+  @begin_run(part)
   ended
 }
 
@@ -76,9 +82,31 @@ fn Trail.is_at_a_pause(self) -> Bool {
   @run.is_worth_offering() and (ends_a_crossing(steps) or @earlier.ends_with(steps))
 }
 
-fn Trail.end_run(edit self) -> Run? {
-  run = replace(edit @run, Run {})
+// Begins the run again from its last part.
+fn Trail.shorten_run(edit self) {
+  claim @history() == (old self).history()
+
+  var run = replace(edit @run, Run {})
+  last = run.parts.pop() else return
   @earlier.extend(run.steps())
+  @begin_run(last)
+}
+
+fn Trail.begin_run(edit self, part: [Step]) {
+  require @run.parts.is_empty()
+  claim @history() == (old self).history() + part
+
+  if contains(@earlier, part) { @run.parts.push(part) } else { @earlier.extend(part) }
+}
+
+fn Trail.end_run(edit self) -> Run? {
+  claim @history() == (old self).history()
+  claim if result is some(ended) { occurs_twice(@history(), ended.steps()) }
+
+  run = replace(edit @run, Run {})
+  spec start = @earlier.size
+  @earlier.extend(run.steps())
+  prove occurs(@history()[..start], run.steps()) and begins(@history()[start..], run.steps())
   if run.is_worth_offering() { run } else { none }
 }
 

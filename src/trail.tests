@@ -59,3 +59,8 @@ test "whole crossings join into days, and never from an evening into a morning" 
   expect reported("{to_work}, {to_bed}, {to_work}, {evening}, {morning}, {evening}")
     == ["north, east, east, east, north, work", "{morning}, {evening}"]
 }
+
+test "a false start doesn't hide a repeat" {
+  expect reported("look, look, look, look, look, look") == ["look, look, look"]
+  expect reported("n, talk, look, talk, sit, e, w, s, n, talk, sit, e, n") == ["talk, sit, east"]
+}
