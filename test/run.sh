@@ -2,5 +2,38 @@
 # Plays the built program, $PROGRAM, from an empty folder.
 set -e
 
-printf '%s\n' n e e e n | "$PROGRAM" > out
-tail -n 1 out | grep -qF 'at the office]'
+# Plays the lines on standard input, and leaves the transcript in the file out, as one line.
+play() {
+  "$PROGRAM" > transcript
+  tr '\n' ' ' < transcript > out
+}
+
+expect_text() {
+  grep -qF -- "$1" out || { echo "expected '$1' in:"; tail -n 40 transcript; exit 1; }
+}
+
+repeat() {
+  awk -v count="$1" -v line="$2" 'BEGIN { for (i = 0; i < count; i++) print line }'
+}
+
+# The walk in README.md.
+printf '%s\n' n e e e n work s w w w s sleep \
+  n e e e n work 'call it in' s w w w s sleep 'call it out' \
+  in out 'call it a day' 'a day' 'a day' 'a day' 'a day' 'a day' 'break a day' | play
+expect_text '"a day" stops at step 3 of 12 (east): a fallen alder has shut the footbridge'
+expect_text 'There is a saucer behind the water butt'
+
+# The longest story: a step for every minute of daylight, by a habit of looking.
+{
+  repeat 6 look
+  echo 'call it staring'
+  for day in $(seq 20); do
+    repeat 220 staring
+    echo sleep
+  done
+} | play
+expect_text 'THE END'
+
+# A line of a megabyte.
+{ repeat 200000 word | tr '\n' ' '; printf '\nnorth\n'; } | play
+expect_text 'at the lodge]'
