@@ -93,7 +93,11 @@ pub fn Game.accept_offer(edit self, name: Str) {
   @habits.accept(name)
 }
 
-pub fn Game.decline_offer(edit self) { @habits.decline() }
+pub fn Game.decline_offer(edit self) {
+  claim identical(@habits.by_name, old @habits.by_name)
+
+  @habits.decline()
+}
 
 fn Game.look_up(edit self) -> List<Note> { @attention.notice([@world.place], @world.time) }
 
