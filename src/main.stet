@@ -29,7 +29,12 @@ fn play() {
 fn read_line(edit input: io.Reader) -> Text? {
   is_typed = Terminal.is_terminal(:input)
   if is_typed { io.write_stdout("> ") }
-  line = (try input.read_line()).utf8_lossy()
+  bytes = input.read_line() else {
+    if is_typed { io.write_stdout("\n") }
+    return none
+  }
+
+  line = bytes.utf8_lossy()
   if not is_typed { io.write_stdout("> {printf.replace_control_chars(line)}\n") }
   line
 }

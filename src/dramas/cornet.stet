@@ -66,7 +66,7 @@ pub const tale = Drama {
         """,
       trace: :nothing,
       remark: """
-        "I got it once," says Edie. "Whatever they say in the letter, I got it once, and I was
+        "I got it once," says Edie. "Whatever they say about it after, I got it once, and I was
         there."
         """,
     },
