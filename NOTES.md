@@ -17,3 +17,24 @@
 5. A change that I passed over is still there to notice, for as long as its traces remain.
 6. Breaking a habit shows me all that's waiting along its route, and nothing that hasn't happened.
 7. I can always get home.
+
+## Other rules
+- A run is the same commands from the same place: at least three commands, on at least two lines.
+- Refused commands, and those that take no time, are no part of a run and don't interrupt one.
+- The steps that a stopped habit did take count toward a run.
+- A repeated run is offered when it ends: at work or sleep, when it has been done twice in a row, or
+  when the clerk does something else. Its shorter stretches aren't offered beside it.
+- A run only goes on past work or sleep if it's made of whole crossings, starting from home.
+- One offer stands at a time, until it's named or the next replaces it. After `no`, that run isn't
+  announced again, but can still be named while it stands.
+- A run that's already a habit isn't offered. A broken habit is offered again when it's next done.
+- A name is any words that aren't already a command or a habit. Case and `.,;:!?"` are ignored.
+- A habit begins only at the place where it was learned. It can be broken anywhere, in no time.
+- The day begins at 8:25, and work runs from 9 to 5. Lateness only changes the final reference.
+- The clerk can't sleep before 5, and from 7 can only walk home and sleep.
+- The footbridge is shut on days 8 to 10, and some regulars are away on some days.
+- On day 20 there's no work, and sleep at any hour ends the story.
+- A change is noticed once, and kept in the notebook. A `look` that finds nothing new repeats the
+  latest change there, if it still shows.
+- A regular says goodbye to a clerk who noticed most of their drama, including its last change.
+- Input that isn't from a terminal is echoed, so that the output reads as a transcript.
