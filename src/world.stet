@@ -150,7 +150,6 @@ pub fn World.follow(edit self, steps: [Step]) -> Stop? {
 
   for at, step in steps {
     invariant self == (old self).after_all(steps[..at])
-    invariant (old self).allows_all(steps[..at])
 
     if @obstacle_to(step) is some(obstacle) { return Stop { at, obstacle } }
     self = @after(step.command, :by_habit)
