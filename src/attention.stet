@@ -10,8 +10,20 @@ pub fn Note.text(self) -> Str {
 }
 
 pub type Attention { pub readonly waiting: List<Change>, pub readonly notes: List<Note> = [] }
+  // No change is in the notebook twice, or is both there and waiting.
+  claim every change: Change {
+    @waiting.count_of(change) + @notes.map(note => note.change).count_of(change) <= 1
+  }
 
-pub fn Attention.new(take changes: List<Change>) -> Attention { Attention { waiting: changes } }
+  // The notebook has only what could be seen when it was written down.
+  claim every note in @notes { note.change.sight(note.noticed) is not none }
+
+pub fn Attention.new(take changes: List<Change>) -> Attention {
+  require changes.all(change => changes.count(other => other == change) == 1)
+  claim result.waiting == changes and result.notes.is_empty()
+
+  Attention { waiting: changes }
+}
 
 // Pays attention to these places, and returns what's new there.
 pub fn Attention.notice(edit self, places: [Place], now: Time) -> List<Note> {
@@ -25,7 +37,8 @@ pub fn Attention.notice(edit self, places: [Place], now: Time) -> List<Note> {
   notes
 }
 
-// The notes are just the waiting changes that show at these places, and the rest go on waiting.
+// The notes are just the waiting changes that show at these places, once each. They are added to
+// the notebook, and the other changes go on waiting.
 pub spec fn Attention.reveals(
   self,
   places: [Place],
@@ -42,4 +55,6 @@ pub spec fn Attention.reveals(
   })
     and (every note in notes { @waiting.has(note.change) and note.change.shows(places, now) })
     and (every change in after.waiting { @waiting.has(change) })
+    and (every note in notes { note.noticed == now and notes.count_of(note) == 1 })
+    and after.notes == @notes + notes
 }

@@ -20,7 +20,11 @@ pub data Outing { steps: List<Step>, stop: Stop?, news: News }
 
 pub data UnknownHabit {}
 
-pub fn Game.new(take changes: List<Change>) -> Game { Game { attention: Attention.new(changes) } }
+pub fn Game.new(take changes: List<Change>) -> Game {
+  claim result.attention.waiting == changes and result.attention.notes.is_empty()
+
+  Game { attention: Attention.new(changes) }
+}
 
 // Carries out a command that was typed by hand, or fails with what's in its way.
 pub fn Game.act(edit self, command: Command) -> News {
@@ -74,6 +78,23 @@ pub fn Game.break_habit(edit self, name: Str) -> List<Note> {
   // It never gives away what hasn't happened yet.
   claim if succeeds {
     every note in result { note.change.begins <= @world.time }
+  }
+
+  // Nor what happened somewhere that the habit doesn't go.
+  claim if succeeds and (old @habits.by_name).get(name) is some(habit) {
+    every note in result {
+      any step in habit.steps() {
+        note.change.place == step.from or note.change.place == step.to
+      }
+    }
+  }
+
+  // Someone who went over the route now would find nothing more.
+  claim if (old @habits.by_name).get(name) is some(habit) {
+    every change in @attention.waiting {
+      change.sight(@world.time) is none
+        or every step in habit.steps() { change.place != step.from and change.place != step.to }
+    }
   }
 
   claim not @habits.by_name.has(name) and @habits.differs_only_in(name, old @habits)

@@ -137,6 +137,14 @@ test "breaking a habit reveals what remains along its route, once" {
   expect play(edit story, "in").starts_with("That isn't something you know how to do.")
 }
 
+test "what a broken habit reveals joins the notebook once, though its route passes there twice" {
+  var story = with_habits()
+  expect play(edit story, "day, day, break day").count("There is a saucer") == 1
+
+  notebook = play(edit story, "break in, n, notebook")
+  expect notebook.count("There is a saucer") == 1 and notebook.count("Wilf is towing") == 1
+}
+
 test "a larger habit is unchanged when one inside it is broken, and the name reused" {
   var story = with_habits()
   _ = play(edit story, "break in, n, look, s, n, look, s, call it in")

@@ -15,6 +15,9 @@ pub fn Run.steps(self) -> List<Step> { @parts.flat_map(part => part) }
 // Every place on the route, including both of its ends.
 pub fn Run.places(self) -> List<Place> {
   claim every step in @steps() { result.has(step.from) and result.has(step.to) }
+  claim every place in result {
+    any step in @steps() { place == step.from or place == step.to }
+  }
 
   steps = @steps()
   Place.all.filter(place => steps.any(step => step.from == place or step.to == place))
