@@ -26,10 +26,20 @@ pub fn Game.new(take changes: List<Change>) -> Game {
   Game { attention: Attention.new(changes) }
 }
 
+// No time has passed, the clerk hasn't moved or noticed anything, and no run was interrupted.
+pub spec fn Game.differs_only_in_habits(self, before: Game) -> Bool {
+  @took_no_step_since(before) and identical(@attention, before.attention)
+}
+
+pub spec fn Game.took_no_step_since(self, before: Game) -> Bool {
+  @world == before.world and identical(@trail, before.trail)
+}
+
 // Carries out a command that was typed by hand, or fails with what's in its way.
 pub fn Game.act(edit self, command: Command) -> News {
   claim fails == ((old @world).obstacle(command) is not none)
   claim if fails { identical(self, old self) }
+  claim @world == (old @world).after(command, :by_hand)
   claim if succeeds {
     (old @attention).reveals([@world.place], @world.time, result.notes, @attention)
   }
@@ -48,6 +58,7 @@ pub fn Game.act(edit self, command: Command) -> News {
 pub fn Game.follow_habit(edit self, name: Str) -> Outing {
   claim succeeds == (old @habits.by_name).has(name)
   claim identical(@habits.by_name, old @habits.by_name)
+  claim if fails { identical(self, old self) }
   claim if succeeds { result.steps == @habits.by_name[name].steps() }
   claim if succeeds { (old @world).is_followed(result.steps, result.stop, @world) }
 
@@ -71,6 +82,8 @@ pub fn Game.follow_habit(edit self, name: Str) -> Outing {
 // Gives a habit up, and pays attention to the whole of its route.
 pub fn Game.break_habit(edit self, name: Str) -> List<Note> {
   claim succeeds == (old @habits.by_name).has(name)
+  claim if fails { identical(self, old self) }
+  claim @took_no_step_since(old self)
   claim if succeeds {
     (old @attention).reveals((old @habits.by_name)[name].places(), @world.time, result, @attention)
   }
@@ -107,14 +120,19 @@ pub fn Game.break_habit(edit self, name: Str) -> List<Note> {
 
 pub fn Game.accept_offer(edit self, name: Str) {
   claim succeeds == (old @habits.on_offer is not none and not (old @habits.by_name).has(name))
-  claim if succeeds { @habits.by_name.get(name) == old @habits.on_offer }
-  claim if fails { identical(@habits.by_name, old @habits.by_name) }
-  claim @habits.differs_only_in(name, old @habits)
+  claim if succeeds {
+    @habits.by_name.get(name) == old @habits.on_offer and @habits.on_offer is none
+  }
+
+  claim if fails { identical(self, old self) }
+  claim @differs_only_in_habits(old self) and @habits.differs_only_in(name, old @habits)
 
   @habits.accept(name)
 }
 
 pub fn Game.decline_offer(edit self) {
+  claim succeeds == (old @habits.on_offer is not none)
+  claim @differs_only_in_habits(old self) and @habits.on_offer == old @habits.on_offer
   claim identical(@habits.by_name, old @habits.by_name)
 
   @habits.decline()

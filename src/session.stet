@@ -52,6 +52,21 @@ pub fn Session.opening(self) -> Text {
 }
 
 pub fn Session.answer(edit self, line: Str) -> Text {
+  // Only a command or a known habit can take time, and only those and `break` notice anything.
+  claim match request.parse(line) {
+    :act(command) => @game.world == (old @game.world).after(command, :by_hand)
+    :address(regular, _) => regular.haunt == old @game.world.place or identical(@game, old @game)
+    :follow(name) => (old @game.habits.by_name).has(name) or identical(@game, old @game)
+    :give_up(_) => @game.took_no_step_since(old @game)
+    :accept(_) | :decline => @game.differs_only_in_habits(old @game)
+    :habits | :pockets | :notebook | :map | :help | :quit | :nothing => identical(@game, old @game)
+  }
+
+  // Whatever is typed, a habit keeps its commands until that very habit is broken.
+  claim every name, habit in old @game.habits.by_name {
+    request.parse(line) == :give_up(name: name) or @game.habits.by_name.get(name) == habit
+  }
+
   var page = Page.new()
   match request.parse(line) {
     :act(command) => @act(command, edit page)

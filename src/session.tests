@@ -73,6 +73,13 @@ test "mistakes and commands that take no time aren't part of a run" {
     .contains("before: north, east, east, east, north, work.")
 }
 
+test "naming, turning down or breaking a habit takes no time, and doesn't interrupt a run" {
+  var story = with_an_offer()
+  aside = each("call it in", "no", "call it in, break in", "break nothing", "do nothing", "yes")
+  expect play(edit story, "s, w, w, {aside}").ends_with("[Day 2, 5:18 pm, at the pond]")
+  expect play(edit story, "w, s, sleep").contains("before: south, west, west, west, south, sleep.")
+}
+
 // On the morning of day 4, at home, with the habits "in", "out" and "day".
 fn with_habits() -> Session {
   var story = with_an_offer()
