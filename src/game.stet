@@ -2,7 +2,7 @@
 import ./attention { Attention, Note }
 import ./drama { Change }
 import ./habits { Habits }
-import ./trail { Run, Trail }
+import ./trail { Run, Trail, occurs_twice, stays_done_twice }
 import ./world { Command, Step, Stop, World }
 
 pub type Game {
@@ -11,6 +11,9 @@ pub type Game {
   pub readonly habits: Habits = Habits.new(),
   trail: Trail = Trail.new(),
 }
+  // Every habit, and the run on offer, is something that the clerk really has done twice.
+  claim every _, habit in @habits.by_name { occurs_twice(@trail.history(), habit.steps()) }
+  claim if @habits.on_offer is some(run) { occurs_twice(@trail.history(), run.steps()) }
 
 // What there is to tell the player, besides what the clerk did.
 pub data News { notes: List<Note>, offer: Run? }
@@ -22,6 +25,7 @@ pub data UnknownHabit {}
 
 pub fn Game.new(take changes: List<Change>) -> Game {
   claim result.attention.waiting == changes and result.attention.notes.is_empty()
+  claim result.trail.history().is_empty()
 
   Game { attention: Attention.new(changes) }
 }
@@ -35,6 +39,19 @@ pub spec fn Game.took_no_step_since(self, before: Game) -> Bool {
   @world == before.world and identical(@trail, before.trail)
 }
 
+// Just these steps have joined the record. Any new run on offer has only now ended, and a run that
+// is announced is the one on offer.
+spec fn Game.has_recorded(self, before: Game, taken: [Step], announced: Run?) -> Bool {
+  on_offer = @habits.on_offer
+  is_new = on_offer is some(run) and run.has_just_ended(before.trail.history(), taken)
+  @trail.history() == before.trail.history() + taken
+    and if announced is none {
+      is_new or on_offer == before.habits.on_offer
+    } else {
+      is_new and on_offer == announced
+    }
+}
+
 // Carries out a command that was typed by hand, or fails with what's in its way.
 pub fn Game.act(edit self, command: Command) -> News {
   claim fails == ((old @world).obstacle(command) is not none)
@@ -45,6 +62,10 @@ pub fn Game.act(edit self, command: Command) -> News {
   }
 
   claim identical(@habits.by_name, old @habits.by_name)
+  claim if succeeds {
+    step = Step { from: old @world.place, command, to: @world.place }
+    @has_recorded(old self, [step], result.offer)
+  }
 
   if @world.obstacle(command) is some(obstacle) { fail obstacle }
 
@@ -61,6 +82,10 @@ pub fn Game.follow_habit(edit self, name: Str) -> Outing {
   claim if fails { identical(self, old self) }
   claim if succeeds { result.steps == @habits.by_name[name].steps() }
   claim if succeeds { (old @world).is_followed(result.steps, result.stop, @world) }
+  claim if succeeds {
+    taken = if result.stop is some(stop) { result.steps[..stop.at] } else { result.steps[..] }
+    @has_recorded(old self, taken, result.news.offer)
+  }
 
   // Whatever it passed over is still waiting.
   claim if succeeds and result.stop is none {
@@ -141,6 +166,14 @@ pub fn Game.decline_offer(edit self) {
 fn Game.look_up(edit self) -> List<Note> { @attention.notice([@world.place], @world.time) }
 
 fn Game.record(edit self, steps: [Step]) -> Run? {
+  claim @has_recorded(old self, steps, result)
+
+  prove every run: List<Step> {
+    if occurs_twice(@trail.history(), run) { occurs_twice(@trail.history() + steps, run) }
+  } by {
+    stays_done_twice(@trail.history(), steps, run)
+  }
+
   repeated = try @trail.record(steps)
   @habits.offer(repeated)
 }

@@ -62,6 +62,12 @@ pub fn Session.answer(edit self, line: Str) -> Text {
     :habits | :pockets | :notebook | :map | :help | :quit | :nothing => identical(@game, old @game)
   }
 
+  // A new habit is the run that was on offer, under the name that was typed.
+  claim every name, habit in @game.habits.by_name {
+    (old @game.habits.by_name).has(name)
+      or (request.parse(line) == :accept(name: name) and old @game.habits.on_offer == habit)
+  }
+
   // Whatever is typed, a habit keeps its commands until that very habit is broken.
   claim every name, habit in old @game.habits.by_name {
     request.parse(line) == :give_up(name: name) or @game.habits.by_name.get(name) == habit

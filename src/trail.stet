@@ -29,10 +29,14 @@ pub type Trail { earlier: List<Step> = [], run: Run = Run {} }
   claim occurs(@earlier, @run.steps())
 
 // Everything that the clerk has done.
-spec fn Trail.history(self) -> [Step] { @earlier + @run.parts.flat_map(part => part) }
+pub spec fn Trail.history(self) -> [Step] { @earlier + @run.parts.flat_map(part => part) }
 
 spec fn begins(steps: [Step], start: [Step]) -> Bool {
   start.size <= steps.size and steps[..start.size] == start
+}
+
+spec fn ends<T: Exact>(items: [T], end: [T]) -> Bool {
+  end.size <= items.size and items[items.size - end.size..] == end
 }
 
 spec fn occurs(steps: [Step], run: [Step]) -> Bool {
@@ -40,8 +44,17 @@ spec fn occurs(steps: [Step], run: [Step]) -> Bool {
 }
 
 // The two times don't overlap.
-spec fn occurs_twice(steps: [Step], run: [Step]) -> Bool {
+pub spec fn occurs_twice(steps: [Step], run: [Step]) -> Bool {
   any at in 0..=steps.size { occurs(steps[..at], run) and begins(steps[at..], run) }
+}
+
+pub proof fn stays_done_twice(steps: [Step], more: [Step], run: [Step]) {
+  claim if occurs_twice(steps, run) { occurs_twice(steps + more, run) }
+}
+
+// The run ends with the steps that were just taken, or else just before them.
+pub spec fn Run.has_just_ended(self, before: [Step], taken: [Step]) -> Bool {
+  ends(before + taken, @steps()) or ends(before, @steps())
 }
 
 pub fn Trail.new() -> Trail { Trail {} }
@@ -50,6 +63,8 @@ pub fn Trail.new() -> Trail { Trail {} }
 pub fn Trail.record(edit self, part: [Step]) -> Run? {
   claim @history() == (old self).history() + part
   claim if result is some(run) { occurs_twice(@history(), run.steps()) }
+  claim if result is some(run) { run.has_just_ended((old self).history(), part) }
+  claim if result is some(run) { run.steps().size >= 3 and run.parts.size >= 2 }
 
   if part.is_empty() { return none }
 
@@ -105,6 +120,7 @@ fn Trail.begin_run(edit self, part: [Step]) {
 fn Trail.end_run(edit self) -> Run? {
   claim @history() == (old self).history()
   claim if result is some(ended) { occurs_twice(@history(), ended.steps()) }
+  claim if result is some(ended) { ends(@history(), ended.steps()) }
 
   run = replace(edit @run, Run {})
   spec start = @earlier.size
