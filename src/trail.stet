@@ -2,6 +2,8 @@
 //
 // A run grows for as long as all of it has been done before, and is reported once, when it ends.
 // Reporting it at every step would bury the story in offers.
+part trail_rules
+
 import ./park { Place }
 import ./world { Step }
 
@@ -27,6 +29,7 @@ fn Run.is_worth_offering(self) -> Bool { @parts.size >= 2 and @steps().size >= f
 
 pub type Trail { earlier: List<Step> = [], run: Run = Run {} }
   claim occurs(@earlier, @run.steps())
+  claim every part in @run.parts { part.size > 0 }
 
 // Everything that the clerk has done.
 pub spec fn Trail.history(self) -> [Step] { @earlier + @run.parts.flat_map(part => part) }
@@ -64,7 +67,24 @@ pub fn Trail.record(edit self, part: [Step]) -> Run? {
   claim @history() == (old self).history() + part
   claim if result is some(run) { occurs_twice(@history(), run.steps()) }
   claim if result is some(run) { run.has_just_ended((old self).history(), part) }
-  claim if result is some(run) { run.steps().size >= 3 and run.parts.size >= 2 }
+  claim if result is some(run) { run.is_long_enough() }
+
+  // A run that's long enough is never dropped. It grows if it can, and otherwise it's reported.
+  claim if (old @run).is_long_enough() and part.size > 0 {
+    steps = (old @run).steps()
+    if occurs(old @earlier, steps + part) and may_join(steps, part) {
+      (result else @run).parts == old @run.parts + [part]
+    } else {
+      result == old @run
+    }
+  }
+
+  // A run isn't kept back once it has reached work or sleep, or has been done twice in a row.
+  claim if @run.is_long_enough() and part.size > 0 {
+    not ends_in_work_or_sleep(@run.steps()) and not ends(@earlier, @run.steps())
+  }
+
+  claim if part.size == 0 { result is none and identical(self, old self) }
 
   if part.is_empty() { return none }
 
@@ -112,6 +132,7 @@ fn Trail.shorten_run(edit self) {
 
 fn Trail.begin_run(edit self, part: [Step]) {
   require @run.parts.is_empty()
+  proved require part.size > 0
   claim @history() == (old self).history() + part
 
   if contains(@earlier, part) { @run.parts.push(part) } else { @earlier.extend(part) }

@@ -64,3 +64,12 @@ test "a false start doesn't hide a repeat" {
   expect reported("look, look, look, look, look, look") == ["look, look, look"]
   expect reported("n, talk, look, talk, sit, e, w, s, n, talk, sit, e, n") == ["talk, sit, east"]
 }
+
+test "a habit that's followed again isn't a run by itself, however long it is" {
+  expect reported("{morning}, {to_bed}, {morning}, look") == []
+}
+
+test "work in the middle of a habit doesn't end a run" {
+  day = "{morning} {evening}"
+  expect reported("look, {day}, look, {day}") == ["look, {day}"]
+}
