@@ -52,6 +52,13 @@ spec fn Game.has_recorded(self, before: Game, taken: [Step], announced: Run?) ->
     }
 }
 
+// Whichever repeat the trail reported during this call has been offered.
+spec fn Game.has_offered_repeat(self, announced: Run?) -> Bool {
+  every Trail.record returned reported {
+    if reported is some(run) { @habits.has_offered(run, announced) }
+  }
+}
+
 // Carries out a command that was typed by hand, or fails with what's in its way.
 pub fn Game.act(edit self, command: Command) -> News {
   claim fails == ((old @world).obstacle(command) is not none)
@@ -64,7 +71,7 @@ pub fn Game.act(edit self, command: Command) -> News {
   claim identical(@habits.by_name, old @habits.by_name)
   claim if succeeds {
     step = Step { from: old @world.place, command, to: @world.place }
-    @has_recorded(old self, [step], result.offer)
+    @has_recorded(old self, [step], result.offer) and @has_offered_repeat(result.offer)
   }
 
   if @world.obstacle(command) is some(obstacle) { fail obstacle }
@@ -84,7 +91,7 @@ pub fn Game.follow_habit(edit self, name: Str) -> Outing {
   claim if succeeds { (old @world).is_followed(result.steps, result.stop, @world) }
   claim if succeeds {
     taken = if result.stop is some(stop) { result.steps[..stop.at] } else { result.steps[..] }
-    @has_recorded(old self, taken, result.news.offer)
+    @has_recorded(old self, taken, result.news.offer) and @has_offered_repeat(result.news.offer)
   }
 
   // Whatever it passed over is still waiting.
@@ -159,6 +166,11 @@ pub fn Game.decline_offer(edit self) {
   claim succeeds == (old @habits.on_offer is not none)
   claim @differs_only_in_habits(old self) and @habits.on_offer == old @habits.on_offer
   claim identical(@habits.by_name, old @habits.by_name)
+  claim every steps in @habits.declined {
+    (old @habits.declined).has(steps) or steps == @habits.on_offer?.steps()
+  }
+
+  claim if @habits.on_offer is some(run) { @habits.declined.has(run.steps()) }
 
   @habits.decline()
 }

@@ -10,8 +10,12 @@ pub type NamingError = nothing_offered | name_taken
 pub type Habits {
   pub readonly by_name: Map<Text, Run> = Map(),
   pub readonly on_offer: Run? = none,
-  declined: List<List<Step>> = [],
+  pub readonly declined: List<List<Step>> = [],
 }
+  // A run that's already a habit isn't on offer.
+  claim if @on_offer is some(run) {
+    every _, habit in @by_name { habit.steps() != run.steps() }
+  }
 
 pub fn Habits.new() -> Habits { Habits {} }
 
@@ -25,6 +29,8 @@ pub fn Habits.name_of(self, steps: [Step]) -> Text? {
 
 // Puts a run on offer, unless it's a habit already. Returns it if the player should be told.
 pub fn Habits.offer(edit self, run: Run) -> Run? {
+  claim @has_offered(run, result)
+
   steps = run.steps()
   if @name_of(steps) is not none { return none }
 
@@ -47,6 +53,14 @@ pub fn Habits.decline(edit self) {
 }
 
 pub fn Habits.forget(edit self, name: Str) { @by_name.retain((other, _) => other != name) }
+
+// A run that isn't a habit yet is on offer, and it's announced unless it has been turned down.
+pub spec fn Habits.has_offered(self, run: Run, announced: Run?) -> Bool {
+  is_habit = any _, habit in @by_name { habit.steps() == run.steps() }
+  if is_habit { return announced is none }
+
+  @on_offer == run and if @declined.has(run.steps()) { announced is none } else { announced == run }
+}
 
 pub spec fn Habits.differs_only_in(self, name: Str, before: Habits) -> Bool {
   every other: Text {

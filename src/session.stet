@@ -62,6 +62,9 @@ pub fn Session.answer(edit self, line: Str) -> Text {
     :habits | :pockets | :notebook | :map | :help | :quit | :nothing => identical(@game, old @game)
   }
 
+  // Only `no` silences an offer.
+  claim request.parse(line) == :decline or @game.habits.declined == old @game.habits.declined
+
   // A new habit is the run that was on offer, under the name that was typed.
   claim every name, habit in @game.habits.by_name {
     (old @game.habits.by_name).has(name)
