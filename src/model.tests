@@ -1,18 +1,17 @@
 // A forgetful player wanders through the whole story, and a plain model checks what is printed.
 // This covers the way from the typed line to the proved rules, and from them to the page.
 import random
-import ./calendar { Time }
 import ./drama { Change }
 import ./dramas
-import ./park { Direction, Place, neighbor }
+import ./park { Place }
+import ./plain_clerk { Clerk, leads_to }
 import ./playing { play }
 import ./session { Session }
 
 data Move { from: Place, command: Text }
 
 type Model {
-  now: Time = Time { day: 1, minute: 505 },
-  place: Place = :home,
+  clerk: Clerk = Clerk {},
   moves: List<Move> = [],
   offer: List<Move>? = none,
   habits: Map<Text, List<Move>> = Map(),
@@ -22,34 +21,25 @@ type Model {
 const changes = dramas.all_changes()
 
 fn Move.to(self) -> Place {
-  way = Direction.from_name(@command) else return @from
-  neighbor(@from, way) else panic("the clerk walked where there's no path")
+  leads_to(@from, @command) else panic("the clerk walked where there's no path")
 }
 
 fn between(text: Str, start: Str, end: Str) -> Str? { (try text.cut_text(start).1).cut_text(end).0 }
 
-// Reads a status line such as "[Day 3, 5:06 pm, at the kiosk]".
-fn time_in(answer: Str) -> Time? {
-  status = try between(answer, "[Day ", "]")
-  [day, _, hour, minute, half, ..] = status.split_in(ascii_set(",: ")) else return none
-  hours = (try hour.to_int()) % 12 + if half == "pm" { 12 } else { 0 }
-  Time { day: try day.to_int(), minute: 60 * hours + try minute.to_int() }
-}
-
 fn has_passage(answer: Str, passage: Str) -> Bool { answer.contains(passage.lines()[0]) }
 
 fn Model.has_begun(self, change: Change) -> Bool {
-  1440 * change.begins.day + change.begins.minute <= 1440 * @now.day + @now.minute
+  1440 * change.begins.day + change.begins.minute <= 1440 * @clerk.day + @clerk.minute
 }
 
 // A change's scene and trace, each with whether it's there now.
 fn Model.passages(self, change: Change) -> List<(Text, Bool)> {
   day = change.begins.day
-  scene = (change.scene, @has_begun(change) and @now.day == day)
+  scene = (change.scene, @has_begun(change) and @clerk.day == day)
   match change.trace {
     :nothing => [scene]
-    :until(last_day, text) => [scene, (text, day < @now.day <= last_day)]
-    :lasting(text) => [scene, (text, day < @now.day)]
+    :until(last_day, text) => [scene, (text, day < @clerk.day <= last_day)]
+    :lasting(text) => [scene, (text, day < @clerk.day)]
   }
 }
 
@@ -64,7 +54,7 @@ fn Model.check_sights(edit self, answer: Str, places: [Place], is_look: Bool) {
   }
 
   @seen.extend(due)
-  latest = changes.find_last_where(change => change.place == @place and @has_begun(change))
+  latest = changes.find_last_where(change => change.place == @clerk.place and @has_begun(change))
   if is_look and due.is_empty() and latest is some(id) { due.push(id) }
 
   for id, change in changes {
@@ -101,20 +91,27 @@ fn Model.check_offer(edit self, answer: Str) {
 
 // Returns the places that the clerk paid attention to.
 fn Model.follow(edit self, habit: [Move], answer: Str) -> List<Place> {
-  stop = between(answer, "stops at step ", " ")?.to_int()
-  for move in habit[..(stop else habit.size + 1) - 1] {
-    expect move.from == @place
+  for at, move in habit {
+    refusal: Text? = if at == 0 and move.from != @clerk.place {
+      "it begins {move.from.whereabouts()}, and you aren't there"
+    } else {
+      @clerk.refusal(move.command)
+    }
+
+    if refusal is some(reason) {
+      expect answer.contains("stops at step {at + 1} of {habit.size} ({move.command}): {reason}.")
+      expect answer.starts_with("You go through") == (at > 0)
+      return [@clerk.place]
+    }
+
+    expect move.from == @clerk.place
     @moves.push(move)
-    @place = move.to()
+    @clerk.perform(move.command, is_habit: true)
   }
 
-  number = stop else {
-    expect answer.cut('*').0.count(".") == 1
-    return []
-  }
-
-  expect answer.contains("step {number} of {habit.size} ({habit[number - 1].command}): ")
-  [@place]
+  narration = answer.cut('*').0.cut_text("It's the day of the move").0
+  expect narration.starts_with("You go through") and narration.count(".") == 1
+  []
 }
 
 // Returns the places that the clerk paid attention to.
@@ -128,62 +125,60 @@ fn Model.obey(edit self, line: Str, answer: Str) -> List<Place> {
   } else if line.strip_prefix("do ") is some(name) {
     habit = @habits.get(name) else return []
     @follow(habit, answer)
-  } else if answer.starts_with("You can't") {
+  } else if @clerk.refusal(line) is some(reason) {
+    expect answer == "You can't: {reason}. {@clerk.status()}"
     []
   } else {
-    move = Move { from: @place, command: line }
-    @moves.push(move)
-    @place = move.to()
-    [@place]
+    @moves.push(Move { from: @clerk.place, command: line })
+    @clerk.perform(line, is_habit: false)
+    [@clerk.place]
   }
+}
+
+// Types one line, and checks its answer.
+fn Model.take_turn(edit self, edit story: Session, line: Str) {
+  answer = play(edit story, line)
+  attended = @obey(line, answer)
+  expect story.is_over() == (@clerk.day > 20)
+  expect answer.ends_with(if story.is_over() { "THE END" } else { @clerk.status() })
+  @check_sights(answer, attended, is_look: line == "look" and not attended.is_empty())
+  @check_offer(answer)
 }
 
 const names: List<Text> = ["alpha", "beta", "gamma", "delta", "epsilon", "zeta", "eta", "theta"]
 
 const whims: List<Text> = [
   "north", "south", "east", "west", "look", "sit", "talk", "buy bun", "eat bun", "feed ducks",
+  "work", "sleep",
 ]
 
-table routine(place: Place, is_outward: Bool, is_bridge_shut: Bool) -> Str {
-  :home                         | false | _    => "sleep"
-  :office                       | true  | _    => "work"
-  :pond                         | true  | true => "south"
-  :kiosk                        | false | true => "south"
-  :glasshouse                   | _     | _    => "south"
-  :lodge or :office             | false | _    => "south"
-  :bandstand                    | false | _    => "north"
-  :home or :kiosk or :rose_walk | true  | _    => "north"
-  _                             | true  | _    => "east"
-  _                             | false | _    => "west"
+table toward_work(place: Place, is_bridge_shut: Bool) -> Str {
+  :office                       | _    => "work"
+  :pond                         | true => "south"
+  :glasshouse                   | _    => "south"
+  :home or :kiosk or :rose_walk | _    => "north"
+  _                             | _    => "east"
 }
 
 // The player mostly keeps to a routine, or there would be nothing repeated to find.
 fn Model.next_line(self, edit rng: random.Rng) -> Text {
   name = names[rng.below(names.size)]
-  fitting = @habits.keys().filter(known => @habits[known][0].from == @place)
+  fitting = @habits.keys().filter(known => @habits[known][0].from == @clerk.place)
   match rng.below(40) {
     0 => "break {name}"
     1 => "do {name}"
     2..=5 => whims[rng.below(whims.size)]
     6..=10 => "call it {name}"
     11..=25 if rng.choice(fitting) is some(habit) => "do {habit}"
-    else => routine(@place, @now.minute < 17 * 60 and @now.day < 20, @now.day is 8..=10)
+    _ if @clerk.minute < 17 * 60 and @clerk.day < 20 =>
+      toward_work(@clerk.place, @clerk.is_bridge_shut())
+    else => @clerk.toward_bed()
   }
 }
 
 test "what is printed agrees with a plain model" (seed: u64) {
   var story = Session.new(), model = Model {}, rng = random.new(seed)
-  loop {
-    line = model.next_line(edit rng)
-    answer = play(edit story, line)
-    if story.is_over() { break }
-
-    model.now = time_in(answer) else panic("every answer ends with the time")
-    attended = model.obey(line, answer)
-    expect answer.ends_with("{model.place.title}]")
-    model.check_sights(answer, attended, is_look: line == "look" and not attended.is_empty())
-    model.check_offer(answer)
-  }
+  while not story.is_over() { model.take_turn(edit story, model.next_line(edit rng)) }
 }
 
 test "any line at all gets an answer" (lines: List<Text>) {
