@@ -5,15 +5,16 @@ import ./drama { Change }
 import ./dramas
 import ./park { Place }
 import ./plain_clerk { Clerk, leads_to }
+import ./plain_diary { Diary, Move, joined }
 import ./playing { play }
 import ./session { Session }
-
-data Move { from: Place, command: Text }
 
 type Model {
   clerk: Clerk = Clerk {},
   moves: List<Move> = [],
+  diary: Diary = Diary {},
   offer: List<Move>? = none,
+  declined: List<List<Move>> = [],
   habits: Map<Text, List<Move>> = Map(),
   seen: Set<Int> = Set(),
 }
@@ -65,7 +66,7 @@ fn Model.check_sights(edit self, answer: Str, places: [Place], is_look: Bool) {
 }
 
 // An offer, with its habits spelled out, is something that was done twice without overlapping.
-fn Model.check_offer(edit self, answer: Str) {
+fn Model.check_done_twice(self, answer: Str) {
   outline = between(answer, "done this before: ", ".") else return
   var from = Place.all.first_where(place => answer.contains("It begins {place.whereabouts()}."))
     else panic("an offer says where it begins")
@@ -86,7 +87,30 @@ fn Model.check_offer(edit self, answer: Str) {
   }
 
   expect starts[starts.size - 1] - starts[0] >= run.size
+}
+
+fn Model.name_of(self, moves: [Move]) -> Text? {
+  @habits.keys().first_where(name => @habits[name] == moves)
+}
+
+// Returns the outline of the offer that has to be announced, after a line that made these moves.
+fn Model.due_offer(edit self, moves: [Move]) -> Text? {
+  lines = try @diary.write(moves)
+  run = joined(lines)
+  if @name_of(run) is not none { return none }
+
   @offer = run
+  if @declined.has(run) { return none }
+
+  parts = lines.map(line => {
+    if @name_of(line) is some(name) {
+      "\"{name}\""
+    } else {
+      line.map(move => move.command).join(", ")
+    }
+  })
+
+  parts.join(", ")
 }
 
 // Returns the places that the clerk paid attention to.
@@ -117,7 +141,12 @@ fn Model.follow(edit self, habit: [Move], answer: Str) -> List<Place> {
 // Returns the places that the clerk paid attention to.
 fn Model.obey(edit self, line: Str, answer: Str) -> List<Place> {
   if line.strip_prefix("call it ") is some(name) {
+    expect answer.starts_with("Your feet") == (@offer is not none and not @habits.has(name))
     if not @habits.has(name) and @offer.take() is some(run) { @habits[name] = run }
+    []
+  } else if line == "no" {
+    expect answer.starts_with("Nothing is on offer") == (@offer is none)
+    if @offer is some(run) { @declined.push(run) }
     []
   } else if line.strip_prefix("break ") is some(name) {
     habit = @habits.swap_remove(name) else return []
@@ -138,11 +167,15 @@ fn Model.obey(edit self, line: Str, answer: Str) -> List<Place> {
 // Types one line, and checks its answer.
 fn Model.take_turn(edit self, edit story: Session, line: Str) {
   answer = play(edit story, line)
+  moves_before = @moves.size
   attended = @obey(line, answer)
   expect story.is_over() == (@clerk.day > 20)
   expect answer.ends_with(if story.is_over() { "THE END" } else { @clerk.status() })
   @check_sights(answer, attended, is_look: line == "look" and not attended.is_empty())
-  @check_offer(answer)
+  @check_done_twice(answer)
+
+  due: Text? = if story.is_over() { none } else { @due_offer(copy @moves[moves_before..]) }
+  expect between(answer, "done this before: ", ".") == due
 }
 
 const names: List<Text> = ["alpha", "beta", "gamma", "delta", "epsilon", "zeta", "eta", "theta"]
@@ -170,6 +203,7 @@ fn Model.next_line(self, edit rng: random.Rng) -> Text {
     2..=5 => whims[rng.below(whims.size)]
     6..=10 => "call it {name}"
     11..=25 if rng.choice(fitting) is some(habit) => "do {habit}"
+    26 => "no"
     _ if @clerk.minute < 17 * 60 and @clerk.day < 20 =>
       toward_work(@clerk.place, @clerk.is_bridge_shut())
     else => @clerk.toward_bed()
@@ -179,6 +213,29 @@ fn Model.next_line(self, edit rng: random.Rng) -> Text {
 test "what is printed agrees with a plain model" (seed: u64) {
   var story = Session.new(), model = Model {}, rng = random.new(seed)
   while not story.is_over() { model.take_turn(edit story, model.next_line(edit rng)) }
+}
+
+// With these, habits come to hold buns, talk and long sits, and so are stopped for more reasons.
+table indulgence(place: Place) -> Str {
+  :kiosk           => "buy bun"
+  :pond            => "feed ducks"
+  :footbridge      => "eat bun"
+  :home or :office => "sit"
+  else             => "talk"
+}
+
+test "a player with regular indulgences agrees with the model too" (seed: u64) {
+  var story = Session.new(), model = Model {}, rng = random.new(seed)
+  haunts = Place.all.filter(_ => rng.below(3) > 0)
+  while not story.is_over() {
+    from = model.clerk.place
+    model.take_turn(edit story, model.next_line(edit rng))
+
+    to = model.clerk.place
+    if to != from and haunts.has(to) and not story.is_over() {
+      model.take_turn(edit story, indulgence(to))
+    }
+  }
 }
 
 test "any line at all gets an answer" (lines: List<Text>) {
