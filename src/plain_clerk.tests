@@ -71,7 +71,7 @@ pub fn Clerk.refusal(self, command: Str) -> Text? {
   }
 
   to = leads_to(@place, command) else return "no path goes that way"
-  if to == :footbridge and @is_bridge_shut() {
+  if to == :footbridge and to != @place and @is_bridge_shut() {
     return "a fallen alder has shut the footbridge, and a notice points south"
   }
 

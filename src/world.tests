@@ -1,3 +1,6 @@
+import ./narration
+import ./plain_clerk { Clerk }
+
 fn at(place: Place, time: Time) -> World { World { time, place } }
 
 test "work lasts until five, and sleep until the morning" {
@@ -45,4 +48,38 @@ test "someone who is away can't be talked to or bought from" {
   expect at(:kiosk, morning(13)).obstacle(each(Command.talk, :buy)) == :away(:pell)
   expect at(:kiosk, morning(16)).obstacle(:talk) is none
   expect at(:home, morning(1)).obstacle(:talk) == :nobody_here
+}
+
+fn World.as_clerk(self) -> Clerk {
+  Clerk {
+    day: @time.day,
+    minute: @time.minute,
+    place: @place,
+    has_bun: @has_bun,
+    minutes_saved: @minutes_saved,
+    punctual_days: @punctual_days,
+  }
+}
+
+fn check_every_command(world: World) {
+  others: List<Command> = [:look, :sit, :talk, :buy, :eat, :feed, :work, :sleep]
+  for command in Direction.all.map(way => Command.go(way)) + others {
+    refusal = world.as_clerk().refusal(command.text())
+    expect world.obstacle(command).map(narration.reason) == refusal
+    for pace in Pace.all {
+      var clerk = world.as_clerk()
+      if refusal is none { clerk.perform(command.text(), is_habit: pace == :by_habit) }
+      expect world.after(command, pace).as_clerk() == clerk
+    }
+  }
+}
+
+test "every command agrees with the plain model, everywhere, on each side of each set hour" {
+  minute = 60 * each(9, 17, 19) + each(-1, 0, 1)
+  has_bun = each(false, true)
+  for day in 1..=21 {
+    for place in Place.all {
+      check_every_command(World { time: Time { day, minute }, place, has_bun })
+    }
+  }
 }
