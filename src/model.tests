@@ -7,6 +7,7 @@ import ./park { Place }
 import ./plain_clerk { Clerk, leads_to }
 import ./plain_diary { Diary, Move, joined }
 import ./playing { play }
+import ./regulars { Regular }
 import ./session { Session }
 
 type Model {
@@ -164,6 +165,34 @@ fn Model.obey(edit self, line: Str, answer: Str) -> List<Place> {
   }
 }
 
+fn Model.check_ending(self, answer: Str) {
+  verdict = if @clerk.punctual_days >= 16 {
+    "One could set a clock"
+  } else if @clerk.punctual_days >= 8 {
+    "Punctual, when"
+  } else {
+    "Has generally"
+  }
+
+  expect answer.contains(verdict)
+  for regular in Regular.all {
+    last = changes.find_last_where(change => change.place == regular.haunt)
+    is_friend =
+      @seen.any(id => id == last) and @seen.count(id => changes[id].place == regular.haunt) >= 3
+    expect has_passage(answer, dramas.of(regular).farewell) == is_friend
+  }
+
+  var remaining = 0
+  for id, change in changes {
+    if not @seen.has(id) and change.trace is :lasting(_) { remaining += 1 }
+  }
+
+  expect answer.contains(
+    "Minutes saved, {@clerk.minutes_saved}. Things noticed, {@seen.size}. Still there, for anyone"
+      + " who looks, {remaining}. Gone without trace, {40 - @seen.size - remaining}."
+  )
+}
+
 // Types one line, and checks its answer.
 fn Model.take_turn(edit self, edit story: Session, line: Str) {
   answer = play(edit story, line)
@@ -176,6 +205,7 @@ fn Model.take_turn(edit self, edit story: Session, line: Str) {
 
   due: Text? = if story.is_over() { none } else { @due_offer(copy @moves[moves_before..]) }
   expect between(answer, "done this before: ", ".") == due
+  if story.is_over() { @check_ending(answer) }
 }
 
 const names: List<Text> = ["alpha", "beta", "gamma", "delta", "epsilon", "zeta", "eta", "theta"]

@@ -1,0 +1,56 @@
+import ./dramas/cat
+import ./playing { play, stay_in, to_bed, to_work }
+import ./session { Session }
+
+// On the other days the clerk is a minute late, or stays at home if the footbridge is shut.
+fn reference_after(punctual_days: Int) -> Text? {
+  var story = Session.new()
+  for crossing in 1..=16 {
+    if crossing == 8 { stay_in(edit story, 3) }
+    dawdling = if crossing <= punctual_days { "look, look" } else { "look, look, look" }
+    _ = play(edit story, "{dawdling}, {to_work}, {to_bed}")
+  }
+
+  answer = play(edit story, "sleep")
+  (try answer.cut_text("Mr Lyle. It says, \"").1).cut('"').0
+}
+
+test reference_after {
+  0  => "Has generally arrived."
+  7  => "Has generally arrived."
+  8  => "Punctual, when not detained by the scenery."
+  15 => "Punctual, when not detained by the scenery."
+  16 => "One could set a clock by this clerk, and we have."
+}
+
+// The clerk missed the changes that have a dot, in this regular's drama, and all of the others'.
+fn ending_after(regular: Regular, seen: Str) -> List<Text> {
+  changes = dramas.of(regular).changes
+  expect changes.size == seen.size
+  missed = dramas.all_changes()
+    .filter(change => if changes.find(change) is some(at) { seen[at] == '.' } else { true })
+  paragraphs(World.new(), Attention.new(missed))
+}
+
+test "a regular says goodbye to a clerk who saw three of five changes, including the last" {
+  regular = each(Regular.all)
+  text = ending_after(regular, each("..xxx", "xx..x", "x.x.x", ".xxxx", "xxxxx"))
+  expect Regular.all.filter(other => text.has(dramas.of(other).farewell)) == [regular]
+  expect not text.has(strangers)
+}
+
+test "nobody says goodbye to a clerk who saw fewer, or missed the last" {
+  text = ending_after(each(Regular.all), each(".....", "....x", "...xx", "x...x", "xxx..", "xxxx."))
+  expect not Regular.all.any(regular => text.has(dramas.of(regular).farewell))
+  expect text.has(strangers)
+}
+
+// The cat's third and last changes leave lasting traces, and its fourth lasts until day 16.
+test "one more visit to the lodge is enough for Mr Abbot's goodbye" {
+  var story = Session.new()
+  is_visited = each(false, true)
+  stay_in(edit story, 15)
+  if is_visited { _ = play(edit story, "n, s") }
+  stay_in(edit story, 4)
+  expect play(edit story, "n, s, sleep").contains(cat.tale.farewell.lines()[0]) == is_visited
+}
