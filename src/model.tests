@@ -18,6 +18,7 @@ type Model {
   declined: List<List<Move>> = [],
   habits: Map<Text, List<Move>> = Map(),
   seen: Set<Int> = Set(),
+  notebook: List<Text> = [],
 }
 
 const changes = dramas.all_changes()
@@ -28,7 +29,7 @@ fn Move.to(self) -> Place {
 
 fn between(text: Str, start: Str, end: Str) -> Str? { (try text.cut_text(start).1).cut_text(end).0 }
 
-fn has_passage(answer: Str, passage: Str) -> Bool { answer.contains(passage.lines()[0]) }
+fn times_told(answer: Str, passage: Str) -> Int { answer.count(passage.lines()[0]) }
 
 fn Model.has_begun(self, change: Change) -> Bool {
   1440 * change.begins.day + change.begins.minute <= 1440 * @clerk.day + @clerk.minute
@@ -56,12 +57,27 @@ fn Model.check_sights(edit self, answer: Str, places: [Place], is_look: Bool) {
   }
 
   @seen.extend(due)
+  for id in due {
+    for (text, is_there) in @passages(changes[id]) {
+      if is_there { @notebook.push(text) }
+    }
+  }
+
   latest = changes.find_last_where(change => change.place == @clerk.place and @has_begun(change))
   if is_look and due.is_empty() and latest is some(id) { due.push(id) }
 
   for id, change in changes {
     for (text, is_there) in @passages(change) {
-      expect has_passage(answer, text) == (is_there and due.has(id))
+      expect times_told(answer, text) == Int(is_there and due.has(id))
+    }
+  }
+}
+
+// The notebook has each change that was noticed, once, in the words that it was first told in.
+fn Model.check_notebook(self, answer: Str) {
+  for change in changes {
+    for (text, _) in @passages(change) {
+      expect times_told(answer, text) == Int(@notebook.has(text))
     }
   }
 }
@@ -179,7 +195,7 @@ fn Model.check_ending(self, answer: Str) {
     last = changes.find_last_where(change => change.place == regular.haunt)
     is_friend =
       @seen.any(id => id == last) and @seen.count(id => changes[id].place == regular.haunt) >= 3
-    expect has_passage(answer, dramas.of(regular).farewell) == is_friend
+    expect times_told(answer, dramas.of(regular).farewell) == Int(is_friend)
   }
 
   var remaining = 0
@@ -195,6 +211,8 @@ fn Model.check_ending(self, answer: Str) {
 
 // Types one line, and checks its answer.
 fn Model.take_turn(edit self, edit story: Session, line: Str) {
+  if line == "sleep" { @check_notebook(play(edit story, "notebook")) }
+
   answer = play(edit story, line)
   moves_before = @moves.size
   attended = @obey(line, answer)

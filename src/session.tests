@@ -67,6 +67,15 @@ test "a run isn't announced again once it's a habit, or has been turned down" {
   expect play(edit story, "habits").contains("done this before: {on_offer}")
 }
 
+test "a broken habit is announced again when it's next done, unless it was ever turned down" {
+  var story = with_an_offer()
+  is_declined = each(false, true)
+  if is_declined { _ = play(edit story, "no") }
+  answer = play(edit story, "call it in, break in, {to_bed}, {to_work}")
+  expect answer.contains("done this before") == not is_declined
+  expect play(edit story, "call it in, habits").starts_with("\"in\", from home: north, east")
+}
+
 test "mistakes and commands that take no time aren't part of a run" {
   var story = Session.new()
   expect play(edit story, "{to_work}, {to_bed}, n, n, e, map, e, xyzzy, e, sleep, n, work")
