@@ -2,7 +2,7 @@
 import ./attention { Attention, Note }
 import ./drama { Change }
 import ./habits { Habits }
-import ./trail { Run, Trail, occurs_twice, stays_done_twice }
+import ./trail { Run, Trail, occurs_twice }
 import ./world { Command, Step, Stop, World }
 
 pub type Game {
@@ -180,10 +180,9 @@ fn Game.look_up(edit self) -> List<Note> { @attention.notice([@world.place], @wo
 fn Game.record(edit self, steps: [Step]) -> Run? {
   claim @has_recorded(old self, steps, result)
 
+  // What has been done twice stays so.
   prove every run: List<Step> {
     if occurs_twice(@trail.history(), run) { occurs_twice(@trail.history() + steps, run) }
-  } by {
-    stays_done_twice(@trail.history(), steps, run)
   }
 
   repeated = try @trail.record(steps)

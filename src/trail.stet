@@ -51,10 +51,6 @@ pub spec fn occurs_twice(steps: [Step], run: [Step]) -> Bool {
   any at in 0..=steps.size { occurs(steps[..at], run) and begins(steps[at..], run) }
 }
 
-pub proof fn stays_done_twice(steps: [Step], more: [Step], run: [Step]) {
-  claim if occurs_twice(steps, run) { occurs_twice(steps + more, run) }
-}
-
 // The run ends with the steps that were just taken, or else just before them.
 pub spec fn Run.has_just_ended(self, before: [Step], taken: [Step]) -> Bool {
   ends(before + taken, @steps()) or ends(before, @steps())

@@ -27,10 +27,10 @@ pub fn no_repeat_is_missed(take trail: Trail, lines: [List<Step>]) -> Bool {
   spec past = trail.history()
   for at, line in lines {
     invariant trail.history() == past + joined(lines[..at])
+
+    // Until it's reported, the run that's growing has all of the repeat so far.
     invariant ends(trail.run.parts, lines[..at])
 
-    proof beginning_occurs(past, lines, at)
-    prove lines[..at + 1] == lines[..at] + [line]
     if trail.record_again(proof_only(past), lines[..at], line) is some(run) {
       if run.parts.ends_with(lines[..at + 1]) { return true }
       if at > 0 and run.parts.ends_with(lines[..at]) { return true }
@@ -65,15 +65,6 @@ fn Trail.record_again(
   prove occurs(past, joined(done))
   proof every_line_has_a_step(@run.parts)
   @record(line)
-}
-
-proof fn beginning_occurs(past: [Step], lines: [List<Step>], at: Int) {
-  require 0 <= at < lines.size and occurs(past, joined(lines))
-  claim joined(lines[..at + 1]) == joined(lines[..at]) + lines[at]
-  claim occurs(past, joined(lines[..at]) + lines[at])
-
-  prove lines == lines[..at + 1] + lines[at + 1..]
-  prove joined(lines) == joined(lines[..at + 1]) + joined(lines[at + 1..])
 }
 
 proof fn every_line_has_a_step(lines: [List<Step>]) {
