@@ -130,8 +130,23 @@ fn Model.due_offer(edit self, moves: [Move]) -> Text? {
   parts.join(", ")
 }
 
+// How a habit's sentence has to end.
+fn Model.arrival(self, start: Clerk, taken: [Move]) -> Text {
+  minutes = @clerk.minute - start.minute
+  when = match @clerk.day - start.day {
+    0 if taken.has(Move { from: :office, command: "work" }) => "with the day's work done"
+    0 if minutes == 1 => "1 minute later"
+    0 => "{minutes} minutes later"
+    1 => "the next morning"
+    nights => "{nights} mornings later"
+  }
+
+  "and find yourself {@clerk.place.whereabouts()} {when}."
+}
+
 // Returns the places that the clerk paid attention to.
 fn Model.follow(edit self, habit: [Move], answer: Str) -> List<Place> {
+  start = @clerk
   for at, move in habit {
     refusal: Text? = if at == 0 and move.from != @clerk.place {
       "it begins {move.from.whereabouts()}, and you aren't there"
@@ -142,6 +157,7 @@ fn Model.follow(edit self, habit: [Move], answer: Str) -> List<Place> {
     if refusal is some(reason) {
       expect answer.contains("stops at step {at + 1} of {habit.size} ({move.command}): {reason}.")
       expect answer.starts_with("You go through") == (at > 0)
+      expect at == 0 or answer.contains(@arrival(start, habit[..at]))
       return [@clerk.place]
     }
 
@@ -152,6 +168,7 @@ fn Model.follow(edit self, habit: [Move], answer: Str) -> List<Place> {
 
   narration = answer.cut('*').0.cut_text("It's the day of the move").0
   expect narration.starts_with("You go through") and narration.count(".") == 1
+  expect narration.contains(@arrival(start, habit))
   []
 }
 

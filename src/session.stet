@@ -55,7 +55,9 @@ pub fn Session.answer(edit self, line: Str) -> Text {
   // Only a command or a known habit can take time, and only those and `break` notice anything.
   claim match request.parse(line) {
     :act(command) => @game.world == (old @game.world).after(command, :by_hand)
-    :address(regular, _) => regular.haunt == old @game.world.place or identical(@game, old @game)
+    :address(regular, command) if regular.haunt == old @game.world.place =>
+      @game.world == (old @game.world).after(command, :by_hand)
+    :address(_, _) => identical(@game, old @game)
     :follow(name) => (old @game.habits.by_name).has(name) or identical(@game, old @game)
     :give_up(_) => @game.took_no_step_since(old @game)
     :accept(_) | :decline => @game.differs_only_in_habits(old @game)

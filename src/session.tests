@@ -108,6 +108,17 @@ test "a habit gets one sentence, and takes half the time" {
       + " footbridge. CALL IT something? [Day 2, 9:10 am, on the footbridge]"
 }
 
+test "nine o'clock is in time, and a minute past is late" {
+  var story = Session.new()
+  _ = play(edit story, "{to_work}, {to_bed}, n, e, e, w, call it bridge, w, s")
+  _ = play(edit story, "look, ".repeat(6) + "call it staring")
+  stay_in(edit story, 1)
+  dawdle = "bridge, e, n, " + "look, ".repeat(6)
+  expect play(edit story, "{dawdle} look").ends_with("9:00 am, at the office]")
+  expect play(edit story, "work").starts_with("You are in time, just.")
+  expect play(edit story, "{to_bed}, staring, {dawdle} work").starts_with("You are 1 minute late")
+}
+
 test "a habit of habits expands to all of their commands" {
   var story = with_habits()
   expect play(edit story, "habits").contains(
