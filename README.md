@@ -17,22 +17,49 @@ This walks to work and back twice, names the habits, sleepwalks into the eighth 
 The rules are in src/game.stet and the modules that it imports. src/dramas/ is all spoilers.
 
 ## What's proved
-These hold for every call that returns. That the program never panics is only tested.
-- Naming a habit stores exactly the run on offer. No command, and no following, naming or breaking
-  of another habit, changes it.
+These hold for every call that returns. They are about the story's state, from a line that has been
+read as a request, and stop short of the words that are printed.
+
+Offers
+- The record of steps has just the commands that were carried out, by hand or by habit, in order.
+- Every habit, and the run on offer, is in that record twice, without overlapping. A new offer has
+  at least three commands on two lines, and ends with the latest line's steps or just before them.
+- No repeat is missed, unless it goes past work or sleep in a way that NOTES.md rules out. Either a
+  run that takes in its first line is reported on the way, or all of it is in the run that's growing.
+- A run that's long enough is reported when the clerk turns off it, at work or sleep, or when it has
+  been done twice in a row. It goes on offer unless it's a habit already, and is then passed on to be
+  announced unless `no` turned it down.
+
+Habits
+- Naming a habit stores exactly the run on offer. Whatever is typed, it stays the same until that
+  very habit is broken.
 - Following a habit takes all of its steps in order, or else just those before the first impossible
   one, and gives that step's obstacle.
-- A run that's reported as repeated is in the record of steps twice, without overlapping.
 - A step by habit is quicker than by hand, apart from work and sleep, which end at the same hour.
+- Naming a habit, turning one down, asking to follow or break one that doesn't exist, and `help`,
+  `map` and the like leave the clock, the clerk, the waiting changes and the growing run alone.
+  Breaking a habit takes no time, and doesn't move the clerk.
+
+The park
 - A habit that finishes notices nothing, and leaves every change waiting. A habit that's stopped,
   or a command by hand, notices just what shows where the clerk then stands.
 - A change shows for the rest of its day, and then for as long as its trace lasts.
-- Breaking a habit reveals every waiting change that shows along its route, and none from the future.
+- Breaking a habit reveals every waiting change that shows along its route, and none from elsewhere
+  or from the future.
+- Whatever is noticed is added to the notebook, and no change is noticed twice.
 - Until the story ends, a clerk who isn't home can always take a step nearer, and one who is home
   after dark can sleep.
 
+## What's checked at run time
+That no two of the story's changes are the same is checked when it begins.
+
 ## What's only tested
-- That the steps recorded are the ones typed, that the run on offer is the one reported, and that
-  the page tells what the rules found. Random playthroughs check these against a plain model.
-- Which repeats are found and when, and which commands are impossible where.
-- Reading commands, a habit's single sentence, the ending, and that one story can see every change.
+- That the page tells what the rules found, and that a habit's name or `break` is passed to the right
+  rule. In random playthroughs, a plain model works out for itself the time, each offer, where a
+  habit stops and the words for why, what's noticed, the notebook and the ending. Each reason that
+  can stop a habit has an example too.
+- Which commands are impossible where, what each does, and how many minutes it takes. These are
+  compared with the model on every day and at every place, around 9, 5 and 7 o'clock.
+- The three references and who says goodbye, on both sides of each edge.
+- Reading commands, a habit's single sentence, that one story can see every change, and that the
+  program never panics.
