@@ -67,6 +67,13 @@ test "a run isn't announced again once it's a habit, or has been turned down" {
   expect play(edit story, "habits").contains("done this before: {on_offer}")
 }
 
+test "a run that was turned down doesn't displace an offer that awaits its answer" {
+  var story = with_an_offer()
+  expect play(edit story, "no, {to_bed}").contains("done this before: south, west")
+  expect not play(edit story, to_work).contains("done this before")
+  expect play(edit story, "call it out, habits").starts_with("\"out\", from the office: south")
+}
+
 test "a broken habit is announced again when it's next done, unless it was ever turned down" {
   var story = with_an_offer()
   is_declined = each(false, true)
