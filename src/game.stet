@@ -59,6 +59,19 @@ spec fn Game.has_offered_repeat(self, announced: Run?) -> Bool {
   }
 }
 
+// An offer that the player hasn't turned down is always the last one that was announced.
+spec fn Game.offers_as_announced(self, before: Game, announced: Run?) -> Bool {
+  if announced is not none { return @habits.on_offer == announced }
+
+  @habits.on_offer == before.habits.on_offer
+    or (before.has_no_open_offer() and @has_no_open_offer())
+}
+
+spec fn Game.has_no_open_offer(self) -> Bool {
+  run = @habits.on_offer else return true
+  @habits.declined.has(run.steps())
+}
+
 // Carries out a command that was typed by hand, or fails with what's in its way.
 pub fn Game.act(edit self, command: Command) -> News {
   claim fails == ((old @world).obstacle(command) is not none)
@@ -73,6 +86,8 @@ pub fn Game.act(edit self, command: Command) -> News {
     step = Step { from: old @world.place, command, to: @world.place }
     @has_recorded(old self, [step], result.offer) and @has_offered_repeat(result.offer)
   }
+
+  claim if succeeds { @offers_as_announced(old self, result.offer) }
 
   if @world.obstacle(command) is some(obstacle) { fail obstacle }
 
@@ -93,6 +108,8 @@ pub fn Game.follow_habit(edit self, name: Str) -> Outing {
     taken = if result.stop is some(stop) { result.steps[..stop.at] } else { result.steps[..] }
     @has_recorded(old self, taken, result.news.offer) and @has_offered_repeat(result.news.offer)
   }
+
+  claim if succeeds { @offers_as_announced(old self, result.news.offer) }
 
   // Whatever it passed over is still waiting.
   claim if succeeds and result.stop is none {
@@ -143,6 +160,7 @@ pub fn Game.break_habit(edit self, name: Str) -> List<Note> {
   }
 
   claim not @habits.by_name.has(name) and @habits.differs_only_in(name, old @habits)
+  claim @habits.on_offer == old @habits.on_offer
 
   habit = @habits.by_name.get(name) else fail UnknownHabit {}
   notes = @attention.notice(habit.places(), @world.time)

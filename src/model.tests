@@ -15,6 +15,7 @@ type Model {
   moves: List<Move> = [],
   diary: Diary = Diary {},
   offer: List<Move>? = none,
+  unanswered: List<Move>? = none,  // The last offer that was printed, until it's answered.
   declined: List<List<Move>> = [],
   habits: Map<Text, List<Move>> = Map(),
   seen: Set<Int> = Set(),
@@ -83,7 +84,7 @@ fn Model.check_notebook(self, answer: Str) {
 }
 
 // An offer, with its habits spelled out, is something that was done twice without overlapping.
-fn Model.check_done_twice(self, answer: Str) {
+fn Model.check_done_twice(edit self, answer: Str) {
   outline = between(answer, "done this before: ", ".") else return
   var from = Place.all.first_where(place => answer.contains("It begins {place.whereabouts()}."))
     else panic("an offer says where it begins")
@@ -104,6 +105,17 @@ fn Model.check_done_twice(self, answer: Str) {
   }
 
   expect starts[starts.size - 1] - starts[0] >= run.size
+  @unanswered = run
+}
+
+// A new habit is the run that was last announced, if the player had yet to answer that.
+fn Model.check_named(edit self, name: Str, listing: Str) {
+  run = @unanswered.take() else return
+  entry = listing.cut_text("\"{name}\", from {run[0].from.title}: ").1
+    else panic("the habit doesn't begin where the offer did")
+  (brief, rest) = entry.cut('.')
+  in_full = rest?.strip_prefix(" In full: ") else brief
+  expect in_full.cut('.').0 == run.map(move => move.command).join(", ")
 }
 
 fn Model.name_of(self, moves: [Move]) -> Text? {
@@ -181,6 +193,7 @@ fn Model.obey(edit self, line: Str, answer: Str) -> List<Place> {
   } else if line == "no" {
     expect answer.starts_with("Nothing is on offer") == (@offer is none)
     if @offer is some(run) { @declined.push(run) }
+    @unanswered = none
     []
   } else if line.strip_prefix("break ") is some(name) {
     habit = @habits.swap_remove(name) else return []
@@ -237,6 +250,9 @@ fn Model.take_turn(edit self, edit story: Session, line: Str) {
   expect answer.ends_with(if story.is_over() { "THE END" } else { @clerk.status() })
   @check_sights(answer, attended, is_look: line == "look" and not attended.is_empty())
   @check_done_twice(answer)
+  if answer.starts_with("Your feet") {
+    @check_named(line.trim_prefix("call it "), play(edit story, "habits"))
+  }
 
   due: Text? = if story.is_over() { none } else { @due_offer(copy @moves[moves_before..]) }
   expect between(answer, "done this before: ", ".") == due
