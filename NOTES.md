@@ -7,15 +7,16 @@
 - **Does "everything that changed" include what has left no trace?** Taken to mean no.
 - **What becomes of a larger habit when one inside it is broken?** It keeps all of its commands,
   since a habit always expands to what it was learned from.
-- **Should a run that was turned down take the place of an announced offer?** It does, silently, when
-  it's next done, so that it can still be taken up. But `call it` then names that run, and not the one
-  last announced. `habits` shows which one stands.
+- **Should `no` be for good?** A run that was turned down is never announced again, even if it's
+  later named and then broken. It can still be taken up, by `call it` after doing it again, but only
+  while no other offer awaits an answer. The alternative is to announce it again after a while.
 - **Should a story be saved?** The spec doesn't ask for it, so it's played at one sitting.
 
 ## Rules that must always hold
 1. A habit does exactly the commands that I learned it from, whatever I name or break later.
 2. A habit stops at the first step that has become impossible, and tells me why.
 3. I'm only offered a habit for something that I really have done twice, and no repeat is overlooked.
+   Until I answer an offer or am told of another, `call it` and `no` refer to that one.
 4. A habit is quicker than doing the same by hand, and shows me nothing along the way.
 5. A change that I passed over is still there to notice, for as long as its traces remain.
 6. Breaking a habit shows me all that's waiting along its route, and nothing that's off it or
@@ -32,9 +33,10 @@
 - A run only goes on past a line that ends in work or sleep if it began by leaving home, and the next
   line ends in work or sleep too. Work or sleep in the middle of a habit doesn't end a run.
 - One offer stands at a time, until it's named or the next replaces it. After `no`, that run isn't
-  announced again, but can still be named while it stands.
-- A run that's already a habit isn't offered. A broken habit is offered again when it's next done,
-  though silently if it was ever turned down.
+  announced again, but can still be named while it stands. When it's next done it goes back on offer
+  silently, unless another offer awaits an answer. `habits` shows which one stands.
+- A run that's already a habit isn't offered. A broken habit is like any other run, and is offered
+  again when it's next done.
 - A name is any words that aren't already a command or a habit. Case and `.,;:!?"` are ignored.
 - A habit begins only at the place where it was learned. It can be broken anywhere, in no time.
 - The day begins at 8:25, and work runs from 9 to 5. Lateness only changes the final reference,

@@ -27,8 +27,9 @@ Offers
 - No repeat is missed, unless it goes past work or sleep in a way that NOTES.md rules out. Either a
   run that takes in its first line is reported on the way, or all of it is in the run that's growing.
 - A run that's long enough is reported when the clerk turns off it, at work or sleep, or when it has
-  been done twice in a row. It goes on offer unless it's a habit already, and is then passed on to be
-  announced unless `no` turned it down.
+  been done twice in a row. It goes on offer, and is passed on to be announced, unless it's a habit
+  already or `no` turned it down.
+- No command or habit changes an offer that awaits your answer without announcing the new one.
 
 Habits
 - Naming a habit stores exactly the run on offer. Whatever is typed, it stays the same until that

@@ -64,12 +64,7 @@ spec fn Game.offers_as_announced(self, before: Game, announced: Run?) -> Bool {
   if announced is not none { return @habits.on_offer == announced }
 
   @habits.on_offer == before.habits.on_offer
-    or (before.has_no_open_offer() and @has_no_open_offer())
-}
-
-spec fn Game.has_no_open_offer(self) -> Bool {
-  run = @habits.on_offer else return true
-  @habits.declined.has(run.steps())
+    or not (before.habits.has_open_offer() or @habits.has_open_offer())
 }
 
 // Carries out a command that was typed by hand, or fails with what's in its way.

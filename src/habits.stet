@@ -28,14 +28,20 @@ pub fn Habits.name_of(self, steps: [Step]) -> Text? {
 }
 
 // Puts a run on offer, unless it's a habit already. Returns it if the player should be told.
+// A run that was turned down comes back unannounced, so it mustn't displace an open offer.
 pub fn Habits.offer(edit self, run: Run) -> Run? {
   claim @has_offered(run, result)
 
   steps = run.steps()
   if @name_of(steps) is not none { return none }
 
+  is_declined = @declined.has(steps)
+  if is_declined and @on_offer is some(standing) and not @declined.has(standing.steps()) {
+    return none
+  }
+
   @on_offer = run
-  if @declined.has(steps) { none } else { run }
+  if is_declined { none } else { run }
 }
 
 pub fn Habits.accept(edit self, name: Str) {
@@ -54,12 +60,22 @@ pub fn Habits.decline(edit self) {
 
 pub fn Habits.forget(edit self, name: Str) { @by_name.retain((other, _) => other != name) }
 
-// A run that isn't a habit yet is on offer, and it's announced unless it has been turned down.
+// An offer is open until the player names it or turns it down.
+pub spec fn Habits.has_open_offer(self) -> Bool {
+  @on_offer is some(run) and not @declined.has(run.steps())
+}
+
+// A run that isn't a habit yet is announced and on offer. If it has been turned down, it isn't
+// announced, and only an open offer keeps it from being on offer.
 pub spec fn Habits.has_offered(self, run: Run, announced: Run?) -> Bool {
   is_habit = any _, habit in @by_name { habit.steps() == run.steps() }
   if is_habit { return announced is none }
 
-  @on_offer == run and if @declined.has(run.steps()) { announced is none } else { announced == run }
+  if @declined.has(run.steps()) {
+    announced is none and (@on_offer == run or @has_open_offer())
+  } else {
+    announced == run and @on_offer == run
+  }
 }
 
 pub spec fn Habits.differs_only_in(self, name: Str, before: Habits) -> Bool {

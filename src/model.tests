@@ -128,8 +128,12 @@ fn Model.due_offer(edit self, moves: [Move]) -> Text? {
   run = joined(lines)
   if @name_of(run) is not none { return none }
 
+  if @declined.has(run) {
+    if @unanswered is none { @offer = run }
+    return none
+  }
+
   @offer = run
-  if @declined.has(run) { return none }
 
   parts = lines.map(line => {
     if @name_of(line) is some(name) {

@@ -60,7 +60,7 @@ test "an offer is named once, with a name that means nothing else" {
 test "a run isn't announced again once it's a habit, or has been turned down" {
   var story = with_an_offer()
   reply = each("call it in", "no")
-  expect not play(edit story, "{reply}, {to_bed}, {to_work}").contains("done this before")
+  expect not play(edit story, "{reply}, {to_bed}, no, {to_work}").contains("done this before")
 
   // A run that was turned down can still be taken up. Otherwise last night's offer stands.
   on_offer = if reply == "no" { "north, east" } else { "south, west" }
@@ -78,7 +78,7 @@ test "a broken habit is announced again when it's next done, unless it was ever 
   var story = with_an_offer()
   is_declined = each(false, true)
   if is_declined { _ = play(edit story, "no") }
-  answer = play(edit story, "call it in, break in, {to_bed}, {to_work}")
+  answer = play(edit story, "call it in, break in, {to_bed}, no, {to_work}")
   expect answer.contains("done this before") == not is_declined
   expect play(edit story, "call it in, habits").starts_with("\"in\", from home: north, east")
 }
