@@ -105,6 +105,13 @@ fn with_habits() -> Session {
   story
 }
 
+test "a morning that begins with a look around the room can become part of a day" {
+  var story = Session.new()
+  _ = play(edit story, "look, {to_work}, {to_bed}, look, {to_work}, call it in")
+  expect play(edit story, "{to_bed}, call it out, in, out")
+    .contains("You have done this before: \"in\", \"out\".")
+}
+
 test "a habit gets one sentence, and takes half the time" {
   var story = Session.new()
   expect play(edit story, "{to_work}, {to_bed}, n, e, e, w, call it bridge, w, s")
