@@ -73,3 +73,21 @@ test "work in the middle of a habit doesn't end a run" {
   day = "{morning} {evening}"
   expect reported("look, {day}, look, {day}") == ["look, {day}"]
 }
+
+// What a clerk might do at home or at the office, between crossings.
+type Pastime = look | sit
+type Dawdle = List<Pastime> where it.size <= 3
+
+fn spelled(dawdle: Dawdle) -> Text { dawdle.map(pastime => "{pastime.name} ").join("") }
+
+test "a morning's habit and an evening's join into a day, however the clerk dawdles" (
+  on_waking: Dawdle,
+  before_work: Dawdle,
+  after_work: Dawdle,
+  before_bed: Dawdle,
+) {
+  way_in = "{spelled(on_waking)}north east east east north {spelled(before_work)}work"
+  way_out = "{spelled(after_work)}south west west west south {spelled(before_bed)}sleep"
+  day = "{way_in}, {way_out}"
+  expect reported("{day}, {day}, {day}") == [day, day]
+}
