@@ -10,6 +10,9 @@
 - **Should `no` be for good?** A run that was turned down is never announced again, even if it's
   later named and then broken. It can still be taken up, by `call it` after doing it again, but only
   while no other offer awaits an answer. The alternative is to announce it again after a while.
+- **Should every repeated run be offered?** Taken to mean no, or there would be an offer at nearly
+  every step. So a whole day is offered only once both crossings are habits, and never an evening with
+  the next morning, or two days spent wholly at home.
 - **Should a story be saved?** The spec doesn't ask for it, so it's played at one sitting.
 
 ## Rules that must always hold
@@ -30,8 +33,9 @@
 - A repeated run is offered when it ends: at work or sleep, when it has been done twice in a row, or
   when the clerk does something else. Its shorter stretches, and runs that overlap it, aren't
   offered beside it.
-- A run only goes on past a line that ends in work or sleep if it began by leaving home, and the next
-  line ends in work or sleep too. Work or sleep in the middle of a habit doesn't end a run.
+- A run only goes on past a line that ends in work or sleep if it began at home and went out
+  before any sleep, and the next line ends in work or sleep too. Work or sleep in the middle of a
+  habit doesn't end a run.
 - One offer stands at a time, until it's named or the next replaces it. After `no`, that run isn't
   announced again, but can still be named while it stands. When it's next done it goes back on offer
   silently, unless another offer awaits an answer. `habits` shows which one stands.

@@ -14,7 +14,8 @@ fn ends_in_work_or_sleep(moves: [Move]) -> Bool {
 
 fn Diary.is_repeat(self, start: Int, end: Int) -> Bool {
   run = @lines[start..end]
-  leaves_home = run[0][0] == Move { from: :home, command: "north" }
+  first_move = joined(run).first_where(move => move.command is not "look" | "sit")
+  leaves_home = run[0][0].from == :home and first_move == Move { from: :home, command: "north" }
   for at in 1..run.size {
     if ends_in_work_or_sleep(run[at - 1]) and not (leaves_home and ends_in_work_or_sleep(run[at])) {
       return false

@@ -103,7 +103,7 @@ fn Trail.is_continued_by(self, part: [Step]) -> Bool {
   steps = @run.steps()
 
   // Only whole crossings join up, from a morning on, so that an evening can be a habit by itself.
-  if ends_a_crossing(steps) and not (leaves_home(steps[0]) and ends_a_crossing(part)) {
+  if ends_a_crossing(steps) and not (sets_out_from_home(steps) and ends_a_crossing(part)) {
     return false
   }
 
@@ -150,7 +150,19 @@ fn ends_a_crossing(steps: [Step]) -> Bool {
   steps.last() is some(last) and last.command is :work | :sleep
 }
 
-fn leaves_home(step: Step) -> Bool { step.from == :home and step.to != :home }
+// The clerk may dawdle first, but going to bed would make it an evening.
+fn sets_out_from_home(steps: [Step]) -> Bool {
+  claim result == leaves_home_before_sleep(steps)
+
+  for at, step in steps {
+    invariant every earlier in steps[..at] { earlier.to == :home and earlier.command != :sleep }
+
+    if step.command == :sleep { return false }
+    if step.to != :home { return steps[0].from == :home }
+  }
+
+  false
+}
 
 fn contains(steps: [Step], run: [Step]) -> Bool {
   claim result == occurs(steps, run)

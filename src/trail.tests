@@ -60,6 +60,13 @@ test "whole crossings join into days, and never from an evening into a morning" 
     == ["north, east, east, east, north, work", "{morning}, {evening}"]
 }
 
+test "going to bed isn't a morning, though it begins at home" {
+  bedtime = each("sleep", "look sit sleep")
+  first = "{to_work}, s, w, w, w, s, {bedtime}, {morning}"
+  expect reported("{first}, s, w, w, w, s, sit, {bedtime}, {morning}")
+    == ["south, west, west, west, south"]
+}
+
 test "a false start doesn't hide a repeat" {
   expect reported("look, look, look, look, look, look") == ["look, look, look"]
   expect reported("n, talk, look, talk, sit, e, w, s, n, talk, sit, e, n") == ["talk, sit, east"]
@@ -76,7 +83,7 @@ test "work in the middle of a habit doesn't end a run" {
 
 // What a clerk might do at home or at the office, between crossings.
 type Pastime = look | sit
-type Dawdle = List<Pastime> where it.size <= 3
+type Dawdle = List<Pastime> where it.size <= 2  // With more, dusk could come before bed.
 
 fn spelled(dawdle: Dawdle) -> Text { dawdle.map(pastime => "{pastime.name} ").join("") }
 

@@ -8,10 +8,16 @@ spec fn ends_in_work_or_sleep(steps: [Step]) -> Bool {
   steps.size > 0 and steps[steps.size - 1].command is :work | :sleep
 }
 
+spec fn leaves_home_before_sleep(steps: [Step]) -> Bool {
+  steps.size > 0 and steps[0].from == :home and any out in 0..steps.size {
+    steps[out].to != :home and every at in 0..=out { steps[at].command != :sleep }
+  }
+}
+
 // Whether a run may go on from these steps to the next line's.
 spec fn may_join(steps: [Step], next: [Step]) -> Bool {
   not ends_in_work_or_sleep(steps)
-    or (steps[0].from == :home and steps[0].to != :home and ends_in_work_or_sleep(next))
+    or (leaves_home_before_sleep(steps) and ends_in_work_or_sleep(next))
 }
 
 spec fn joined(parts: [List<Step>]) -> [Step] { parts.flat_map(part => part) }
