@@ -142,6 +142,12 @@ test "a habit of habits expands to all of their commands" {
   expect play(edit story, "do day").ends_with("[Day 5, 8:25 am, at home]")
 }
 
+test "a habit that ends after the next day's work doesn't say that it's morning" {
+  var story = with_habits()
+  expect play(edit story, "day, in, call it long day, out, long day")
+    .ends_with("at the office the next evening. [Day 7, 5:00 pm, at the office]")
+}
+
 test "a habit stops at the fallen tree, says why, and the clerk looks up" {
   var story = with_habits()
   answer = play(edit story, "day, day, day, day, day")
