@@ -149,12 +149,18 @@ fn Model.due_offer(edit self, moves: [Move]) -> Text? {
 // How a habit's sentence has to end.
 fn Model.arrival(self, start: Clerk, taken: [Move]) -> Text {
   minutes = @clerk.minute - start.minute
+  part_of_day = match @clerk.minute / 60 {
+    0..=11 => "morning"
+    12..=16 => "afternoon"
+    else => "evening"
+  }
+
   when = match @clerk.day - start.day {
     0 if taken.has(Move { from: :office, command: "work" }) => "with the day's work done"
     0 if minutes == 1 => "1 minute later"
     0 => "{minutes} minutes later"
-    1 => "the next morning"
-    nights => "{nights} mornings later"
+    1 => "the next {part_of_day}"
+    nights => "{nights} {part_of_day}s later"
   }
 
   "and find yourself {@clerk.place.whereabouts()} {when}."
