@@ -21,6 +21,16 @@ pub fn Time.on_the_clock(self) -> Text {
   "{(hour + 11) % 12 + 1}:{(@minute % 60).zero_pad(2)} {if hour < 12 { "am" } else { "pm" }}"
 }
 
+pub fn Time.part_of_day(self) -> Str {
+  if @minute < 12 * 60 {
+    "morning"
+  } else if @minute < office_closes {
+    "afternoon"
+  } else {
+    "evening"
+  }
+}
+
 const mornings: [Str; last_day] = [
   "It is the first cool morning of October.",
   "A morning much like yesterday's.",

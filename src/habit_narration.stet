@@ -53,9 +53,9 @@ const preoccupations: List<Text> = [
 pub fn blur(name: Str, steps: [Step], before: World, after: World, turn: Size) -> Text {
   nights = after.time.day - before.time.day
   when = if nights > 1 {
-    "{nights} mornings later"
+    "{nights} {after.time.part_of_day()}s later"
   } else if nights == 1 {
-    "the next morning"
+    "the next {after.time.part_of_day()}"
   } else if steps.any(step => step.command == :work) {
     "with the day's work done"
   } else {
