@@ -184,6 +184,13 @@ test "breaking a habit reveals what remains along its route, once" {
   expect play(edit story, "in").starts_with("That isn't something you know how to do.")
 }
 
+test "breaking a habit doesn't deny the traces that the clerk has already noticed" {
+  var story = with_habits()
+  expect play(edit story, "day, day, break in").contains("There is a saucer")
+  expect play(edit story, "break out").contains("If you have missed anything there, it has left")
+  expect play(edit story, "n, look").contains("There is a saucer")
+}
+
 test "what a broken habit reveals joins the notebook once, though its route passes there twice" {
   var story = with_habits()
   expect play(edit story, "day, day, break day").count("There is a saucer") == 1
