@@ -255,10 +255,15 @@ fn Model.take_turn(edit self, edit story: Session, line: Str) {
 
   answer = play(edit story, line)
   moves_before = @moves.size
+  seen_before = @seen.size
   attended = @obey(line, answer)
   expect story.is_over() == (@clerk.day > 20)
   expect answer.ends_with(if story.is_over() { "THE END" } else { @clerk.status() })
   @check_sights(answer, attended, is_look: line == "look" and not attended.is_empty())
+  is_bare_break =
+    line.starts_with("break ") and not attended.is_empty() and @seen.size == seen_before
+  expect answer.contains("If you have missed anything there, it has left no trace.")
+    == is_bare_break
   @check_done_twice(answer)
   if answer.starts_with("Your feet") {
     @check_named(line.trim_prefix("call it "), play(edit story, "habits"))
