@@ -182,7 +182,7 @@ fn Session.give_up(edit self, name: Str, edit page: Page) {
     "You give up \"{name}\". For once you go over its ground in your mind, a yard at a time."
   )
   if notes.is_empty() {
-    page.say("If anything has happened there, it has left no trace.")
+    page.say("If you have missed anything there, it has left no trace.")
   }
 
   for paragraph in narration.by_place(notes) { page.say(paragraph) }
