@@ -57,6 +57,19 @@ test "an offer is named once, with a name that means nothing else" {
     .starts_with("\"in\", from home: north, east, east, east, north, work. * You have done")
 }
 
+// Names a first habit, and returns the line that the story then suggests for breaking it.
+fn suggested_break(edit story: Session, name: Str) -> Text? {
+  _ = play(edit story, "look, look, look, look, look, look")
+  answer = story.answer("call it {name}").words().list().join(" ")
+  (try answer.cut_text("walking past, ").1).cut_text(".) [").0
+}
+
+test "the suggested line breaks a habit whose name doesn't survive capitals" {
+  var story = Session.new()
+  line = suggested_break(edit story, each("Straße", "ılık")) else panic("the name is free")
+  expect story.answer(line).starts_with("You give up")
+}
+
 test "a run isn't announced again once it's a habit, or has been turned down" {
   var story = with_an_offer()
   reply = each("call it in", "no")
