@@ -70,6 +70,14 @@ test "the suggested line breaks a habit whose name doesn't survive capitals" {
   expect story.answer(line).starts_with("You give up")
 }
 
+test "whatever a habit is called, it can be followed and broken as the story says" (name: Text) {
+  var story = Session.new()
+  line = suggested_break(edit story, name) else return
+  shown = story.game.habits.by_name.keys()[0]
+  expect story.answer(each(name, shown, "do {shown}")).starts_with("You go through")
+  expect story.answer(line).starts_with("You give up")
+}
+
 test "a run isn't announced again once it's a habit, or has been turned down" {
   var story = with_an_offer()
   reply = each("call it in", "no")
