@@ -41,7 +41,8 @@
   silently, unless another offer awaits an answer. `habits` shows which one stands.
 - A run that's already a habit isn't offered. A broken habit is like any other run, and is offered
   again when it's next done.
-- A name is any words that aren't already a command or a habit. Case and `.,;:!?"` are ignored.
+- A name is any words that aren't already a command or a habit. It's kept and compared in lower
+  case, and `.,;:!?"` are ignored.
 - A habit begins only at the place where it was learned. It can be broken anywhere, in no time.
 - The day begins at 8:25, and work runs from 9 to 5. Lateness only changes the final reference,
   which improves with 8 days of starting work by 9:00, and again with 16.

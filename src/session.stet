@@ -1,5 +1,4 @@
 // Answers each line that the player types.
-import unicode
 import ./calendar
 import ./dramas
 import ./ending
@@ -164,7 +163,7 @@ fn Session.accept(edit self, chosen: Text?, edit page: Page) {
   @game.accept_offer(name) catch e { return page.say(habit_narration.naming_problem(e)) }
   page.say("Your feet have it by heart. From now on, you need only say \"{name}\".")
   if @game.habits.by_name.size == 1 {
-    page.say("(If you ever wonder what you're walking past, BREAK {unicode.upper(name)}.)")
+    page.say("(If you ever wonder what you're walking past, BREAK \"{name}\".)")
   }
 }
 
