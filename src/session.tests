@@ -205,6 +205,11 @@ test "breaking a habit reveals what remains along its route, once" {
   expect play(edit story, "in").starts_with("That isn't something you know how to do.")
 }
 
+test "breaking a habit that crosses the footbridge reveals the fallen tree" {
+  var story = with_habits()
+  expect play(edit story, "day, day, day, day, break in").contains("A fallen alder has shut")
+}
+
 test "breaking a habit doesn't deny the traces that the clerk has already noticed" {
   var story = with_habits()
   expect play(edit story, "day, day, break in").contains("There is a saucer")
