@@ -74,6 +74,14 @@ fn Model.check_sights(edit self, answer: Str, places: [Place], is_look: Bool) {
   }
 }
 
+// Breaking a habit tells of a way that's shut too, and says so if there's nothing at all to tell.
+fn Model.check_break(self, answer: Str, route: [Place], has_news: Bool) {
+  is_blocked = route.has(:footbridge) and @clerk.is_bridge_shut()
+  expect answer.contains("A fallen alder has shut the footbridge") == is_blocked
+  expect answer.contains("If you have missed anything there, it has left no trace.")
+    == not (has_news or is_blocked)
+}
+
 // The notebook has each change that was noticed, once, in the words that it was first told in.
 fn Model.check_notebook(self, answer: Str) {
   for change in changes {
@@ -260,10 +268,10 @@ fn Model.take_turn(edit self, edit story: Session, line: Str) {
   expect story.is_over() == (@clerk.day > 20)
   expect answer.ends_with(if story.is_over() { "THE END" } else { @clerk.status() })
   @check_sights(answer, attended, is_look: line == "look" and not attended.is_empty())
-  is_bare_break =
-    line.starts_with("break ") and not attended.is_empty() and @seen.size == seen_before
-  expect answer.contains("If you have missed anything there, it has left no trace.")
-    == is_bare_break
+  if line.starts_with("break ") and not attended.is_empty() {
+    @check_break(answer, attended, has_news: @seen.size > seen_before)
+  }
+
   @check_done_twice(answer)
   if answer.starts_with("Your feet") {
     @check_named(line.trim_prefix("call it "), play(edit story, "habits"))
