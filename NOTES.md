@@ -47,7 +47,8 @@
 - The day begins at 8:25, and work runs from 9 to 5. Lateness only changes the final reference,
   which improves with 8 days of starting work by 9:00, and again with 16.
 - The clerk can't sleep before 5, and from 7 can only walk home and sleep.
-- The footbridge is shut on days 8 to 10, and some regulars are away on some days.
+- The footbridge is shut on days 8 to 10, and some regulars are away on some days. While it's shut,
+  breaking any habit that goes there says so, but that isn't kept in the notebook.
 - On day 20 there's no work, and sleep at any hour ends the story.
 - A change is noticed once, and kept in the notebook. A `look` that finds nothing new repeats the
   latest change there, if it still shows.

@@ -68,6 +68,8 @@ pub fn by_place(notes: [Note]) -> List<Text> {
   paragraphs
 }
 
+pub fn fallen_tree() -> Text { "{capitalized(reason(:bridge_closed))}." }
+
 // A clause, to follow "You can't:".
 pub fn reason(obstacle: Obstacle) -> Text {
   match obstacle {

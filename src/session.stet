@@ -173,6 +173,8 @@ fn Session.decline(edit self, edit page: Page) {
 }
 
 fn Session.give_up(edit self, name: Str, edit page: Page) {
+  is_blocked = @game.habits.by_name.get(name) is some(habit)
+    and habit.places().any(place => @game.world.is_shut(place))
   notes = @game.break_habit(name) catch game.UnknownHabit {} {
     return page.say("You have no habit called \"{name}\".")
   }
@@ -180,7 +182,9 @@ fn Session.give_up(edit self, name: Str, edit page: Page) {
   page.say(
     "You give up \"{name}\". For once you go over its ground in your mind, a yard at a time."
   )
-  if notes.is_empty() {
+  if is_blocked {
+    page.say(narration.fallen_tree())
+  } else if notes.is_empty() {
     page.say("If you have missed anything there, it has left no trace.")
   }
 

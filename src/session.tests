@@ -200,7 +200,10 @@ test "breaking a habit reveals what remains along its route, once" {
   expect not answer.contains("GLASSHOUSE")  // This isn't on the route.
   expect not answer.contains("MISSING")     // This hasn't happened yet.
 
-  expect play(edit story, "break out").contains("it has left no trace")
+  expect play(edit story, "break out").ends_with(
+    "a yard at a time. A fallen alder has shut the footbridge, and a notice points south."
+      + " [Day 8, 8:25 am, at home]"
+  )
   expect play(edit story, "break in").starts_with("You have no habit called \"in\".")
   expect play(edit story, "in").starts_with("That isn't something you know how to do.")
 }
