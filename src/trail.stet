@@ -121,7 +121,7 @@ fn Trail.shorten_run(edit self) {
   claim @history() == (old self).history()
 
   var run = replace(edit @run, Run {})
-  last = run.parts.pop() else return
+  last = run.parts.pop() else panic("only a run of two parts is shortened")
   @earlier.extend(run.steps())
   @begin_run(last)
 }
