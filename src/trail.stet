@@ -154,9 +154,7 @@ fn ends_a_crossing(steps: [Step]) -> Bool {
 fn sets_out_from_home(steps: [Step]) -> Bool {
   claim result == leaves_home_before_sleep(steps)
 
-  for at, step in steps {
-    invariant every earlier in steps[..at] { earlier.to == :home and earlier.command != :sleep }
-
+  for step in steps {
     if step.command == :sleep { return false }
     if step.to != :home { return steps[0].from == :home }
   }

@@ -32,6 +32,7 @@ pub fn no_repeat_is_missed(take trail: Trail, lines: [List<Step>]) -> Bool {
 
   spec past = trail.history()
   for at, line in lines {
+    // The record is what came before, and then the repeat so far.
     invariant trail.history() == past + joined(lines[..at])
 
     // Until it's reported, the run that's growing has all of the repeat so far.
