@@ -4,6 +4,8 @@
 - **What is it to "break" a habit?** Taken to mean giving it up, by `break NAME`, which reveals what
   has changed at every place on its route. A habit that is stopped short, or a step typed by hand,
   reveals just the place where the clerk then stands, and the habit is kept.
+- **Should breaking a habit show today's scenes from afar?** It does, in full and as if the clerk were
+  there, even from home before setting out. The alternative is to show only their traces.
 - **Does "everything that changed" include what has left no trace?** Taken to mean no.
 - **What becomes of a larger habit when one inside it is broken?** It keeps all of its commands,
   since a habit always expands to what it was learned from.
@@ -11,15 +13,17 @@
   later named and then broken. It can still be taken up, by `call it` after doing it again, but only
   while no other offer awaits an answer. The alternative is to announce it again after a while.
 - **Should every repeated run be offered?** Taken to mean no, or there would be an offer at nearly
-  every step. So a whole day is offered only once both crossings are habits, and never an evening with
-  the next morning, or two days spent wholly at home.
+  every step. So of two repeats that overlap, only the first is offered. A whole day is offered only
+  once both crossings are habits, and never an evening with the next morning, or two days at home.
 - **Should a story be saved?** The spec doesn't ask for it, so it's played at one sitting.
+  `quit` ends it without asking, and so does `q`, which is next to `w` on the keyboard.
 
 ## Rules that must always hold
 1. A habit does exactly the commands that I learned it from, whatever I name or break later.
 2. A habit stops at the first step that has become impossible, and tells me why.
-3. I'm only offered a habit for something that I really have done twice, and no repeat is overlooked.
-   Until I answer an offer or am told of another, `call it` and `no` refer to that one.
+3. I'm only offered a habit for something that I really have done twice, and every repeat is found
+   or overlaps one that is. Until I answer an offer or am told of another, `call it` and `no` refer
+   to that one.
 4. A habit is quicker than doing the same by hand, and shows me nothing along the way.
 5. A change that I passed over is still there to notice, for as long as its traces remain.
 6. Breaking a habit shows me all that's waiting along its route, and nothing that's off it or

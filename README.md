@@ -24,8 +24,9 @@ Offers
 - The record of steps has just the commands that were carried out, by hand or by habit, in order.
 - Every habit, and the run on offer, is in that record twice, without overlapping. A new offer has
   at least three commands on two lines, and ends with the latest line's steps or just before them.
-- No repeat is missed, unless it goes past work or sleep in a way that NOTES.md rules out. Either a
-  run that takes in its first line is reported on the way, or all of it is in the run that's growing.
+- Every repeat is found, or else overlaps one that is: a run that takes in its first line is reported
+  on the way, or all of it is in the run that's growing. So of two that overlap, the later may never
+  be offered. This leaves out repeats that go past work or sleep in a way that NOTES.md rules out.
 - A run that's long enough is reported when the clerk turns off it, at work or sleep, or when it has
   been done twice in a row. It goes on offer, and is passed on to be announced, unless it's a habit
   already or `no` turned it down.
@@ -61,6 +62,8 @@ That no two of the story's changes are the same is checked when it begins.
   can stop a habit has an example too.
 - Which commands are impossible where, what each does, and how many minutes it takes. These are
   compared with the model on every day and at every place, around 9, 5 and 7 o'clock.
+- That a morning's habit and an evening's are offered as a day, and that breaking a habit tells of
+  the shut footbridge.
 - The three references and who says goodbye, on both sides of each edge.
-- Reading commands, a habit's single sentence, that one story can see every change, and that the
-  program never panics.
+- Reading commands and names, a habit's single sentence, that one story can see every change, and
+  that the program never panics.
