@@ -1,22 +1,10 @@
 # Notes
 
 ## Open questions
-- **What is it to "break" a habit?** Taken to mean giving it up, by `break NAME`, which reveals what
-  has changed at every place on its route. A habit that is stopped short, or a step typed by hand,
-  reveals just the place where the clerk then stands, and the habit is kept.
-- **Should breaking a habit show today's scenes from afar?** It does, in full and as if the clerk were
-  there, even from home before setting out. The alternative is to show only their traces.
-- **Does "everything that changed" include what has left no trace?** Taken to mean no.
-- **What becomes of a larger habit when one inside it is broken?** It keeps all of its commands,
-  since a habit always expands to what it was learned from.
 - **Should `no` be for good?** A run that was turned down is never announced again, even if it's
   later named and then broken. It can still be taken up, by `call it` after doing it again, but only
   while no other offer awaits an answer. The alternative is to announce it again after a while.
-- **Should every repeated run be offered?** Taken to mean no, or there would be an offer at nearly
-  every step. So of two repeats that overlap, only the first is offered. A whole day is offered only
-  once both crossings are habits, and never an evening with the next morning, or two days at home.
-- **Should a story be saved?** The spec doesn't ask for it, so it's played at one sitting.
-  `quit` ends it without asking, and so does `q`, which is next to `w` on the keyboard.
+- **Should `q` end the story?** It does, without asking, and it's next to `w` on the keyboard.
 
 ## Rules that must always hold
 1. A habit does exactly the commands that I learned it from, whatever I name or break later.
@@ -37,6 +25,8 @@
 - A repeated run is offered when it ends: at work or sleep, when it has been done twice in a row, or
   when the clerk does something else. Its shorter stretches, and runs that overlap it, aren't
   offered beside it.
+- A whole day is offered only once both crossings are habits, and never an evening with the next
+  morning, or two days at home.
 - A run only goes on past a line that ends in work or sleep if it began at home and went out
   before any sleep, and the next line ends in work or sleep too. Work or sleep in the middle of a
   habit doesn't end a run.
@@ -48,6 +38,11 @@
 - A name is any words that aren't already a command or a habit. It's kept and compared in lower
   case, and `.,;:!?"` are ignored.
 - A habit begins only at the place where it was learned. It can be broken anywhere, in no time.
+- To break a habit is to give it up. That shows today's scenes on its route in full, from anywhere,
+  and never what has left no trace.
+- A larger habit keeps its commands when one inside it is broken.
+- A habit that's stopped short is kept. Like a step typed by hand, it reveals just the place where
+  the clerk then stands.
 - The day begins at 8:25, and work runs from 9 to 5. Lateness only changes the final reference,
   which improves with 8 days of starting work by 9:00, and again with 16.
 - The clerk can't sleep before 5, and from 7 can only walk home and sleep.
