@@ -10,6 +10,16 @@ test "a script is echoed, and nothing is read after quit" with scenarios {
   })
 }
 
+test "q only says how to leave, however often it's typed" with scenarios {
+  scenarios.run(main, autostart: false, () => {
+    run = run_command("", input: "n\ne\nq\nQ.\nw\nquit\ne\n")
+    hint = "To leave the story, type QUIT. It isn't saved.\n\n[Day 1, 8:37 am, at the pond]\n"
+    expect run.exit_code == 0
+    expect run.stdout.contains("at the pond]\n> q\n\n{hint}> Q.\n\n{hint}> w\n")
+    expect run.stdout.ends_with("8:43 am, at the lodge]\n> quit\n\nThe park goes on without you.\n")
+  })
+}
+
 test "bytes that aren't text are neither obeyed nor echoed" with scenarios {
   scenarios.run(main, autostart: false, () => {
     run = run_command("", input: [0x1b, 0xff, 'n'])

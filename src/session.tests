@@ -117,6 +117,17 @@ test "naming, turning down or breaking a habit takes no time, and doesn't interr
   expect play(edit story, "w, s, sleep").contains("before: south, west, west, west, south, sleep.")
 }
 
+test "q interrupts no run, leaves the offer alone, and can't be a name" {
+  var story = Session.new()
+  expect play(edit story, "look, look, look, look, q, look, look")
+    .contains("done this before: look, look, look.")
+  expect play(edit story, "q")
+    == "To leave the story, type QUIT. It isn't saved. [Day 1, 8:37 am, at home]"
+  expect play(edit story, "call it q").starts_with("\"q\" already means something else.")
+  expect play(edit story, "call it staring").starts_with("Your feet have it by heart.")
+  expect play(edit story, "exit") == "The park goes on without you." and story.is_over()
+}
+
 // On the morning of day 4, at home, with the habits "in", "out" and "day".
 fn with_habits() -> Session {
   var story = with_an_offer()
