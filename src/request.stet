@@ -24,7 +24,13 @@ const separators = ascii_set(" \t\r.,;:!?\"")
 
 pub fn parse(line: Str) -> Request {
   lowered = unicode.lower(line)
-  words = lowered.split_in(separators).filter(word => not word.is_empty())
+  parse_words(lowered.split_in(separators).filter(word => not word.is_empty()))
+}
+
+fn parse_words(words: [Str]) -> Request {
+  // The story isn't saved, so leaving it takes a whole word.
+  claim (result == :quit) == (words is ["quit"] | ["exit"])
+
   if parse_command(words) is some(command) { return :act(command) }
 
   match words {

@@ -63,6 +63,9 @@ pub fn Session.answer(edit self, line: Str) -> Text {
     :habits | :pockets | :notebook | :map | :help | :quit | :nothing => identical(@game, old @game)
   }
 
+  // Unless the player asks to leave, only the calendar can end the story.
+  claim @is_over() == (old @has_quit or request.parse(line) == :quit or @game.world.is_over())
+
   // Only `no` silences an offer.
   claim request.parse(line) == :decline or @game.habits.declined == old @game.habits.declined
 

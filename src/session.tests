@@ -15,6 +15,31 @@ test "the story is over after twenty days" {
   expect story.is_over()
 }
 
+// The line, and every other that adds a key to it, or leaves out or changes one.
+fn slips(line: Str) -> List<Text> {
+  var lines = List<Text>()
+  for at in 0..=line.size {
+    for key in "abcdefghijklmnopqrstuvwxyz ./".char_list().map(key => "{key}") + [""] {
+      lines.push("{line[..at]}{key}{line[at..]}")
+      if at < line.size { lines.push("{line[..at]}{key}{line[at + 1..]}") }
+    }
+  }
+
+  lines
+}
+
+test "only quit and exit end the story, whatever key slips" {
+  start = Session.new()
+  lines = slips(each("", "n", "s", "e", "w", "sit", "eat", "wait", "no", "quit", "exit"))
+  fatal = lines.filter(line => {
+    var story = copy start
+    _ = story.answer(line)
+    story.is_over()
+  })
+
+  expect fatal == lines.filter(line => line.replace(".", " ").trim() is "quit" | "exit")
+}
+
 test "talking to someone who is elsewhere doesn't talk to whoever is here" {
   var story = Session.new()
   expect play(edit story, "n, talk to Wilf")

@@ -195,6 +195,14 @@ pub proof fn habit_only_saves_time(world: World, command: Command) {
   }
 }
 
+// No command ends the story but going to bed on its last day.
+pub proof fn only_the_last_night_ends_it(world: World, command: Command, pace: Pace) {
+  require not world.is_over()
+
+  claim world.after(command, pace).is_over()
+    == (command == :sleep and world.place == :home and world.time.day == last_day)
+}
+
 // At most this many walks lie between a place and home, with or without the footbridge.
 spec fn walks_from_home(place: Place) -> Int {
   match place {
