@@ -4,7 +4,6 @@
 - **Should `no` be for good?** A run that was turned down is never announced again, even if it's
   later named and then broken. It can still be taken up, by `call it` after doing it again, but only
   while no other offer awaits an answer. The alternative is to announce it again after a while.
-- **Should `q` end the story?** It does, without asking, and it's next to `w` on the keyboard.
 
 ## Rules that must always hold
 1. A habit does exactly the commands that I learned it from, whatever I name or break later.
@@ -17,6 +16,7 @@
 6. Breaking a habit shows me all that's waiting along its route, and nothing that's off it or
    hasn't happened.
 7. I can always get home.
+8. Only `quit`, `exit`, the end of my input or the last night ends my story.
 
 ## Other rules
 - A run is the same commands from the same place: at least three commands, on at least two lines.
@@ -52,4 +52,6 @@
 - A change is noticed once, and kept in the notebook. A `look` that finds nothing new repeats the
   latest change there, if it still shows.
 - A regular says goodbye to a clerk who noticed most of their drama, including its last change.
+- `quit` and `exit` end the story at once. `q` only says how to leave, takes no time, and can't be a
+  habit's name.
 - Input that isn't from a terminal is echoed, so that the output reads as a transcript.

@@ -52,6 +52,10 @@ The park
 - Until the story ends, a clerk who isn't home can always take a step nearer, and one who is home
   after dark can sleep.
 
+The end
+- The story is over just when you have quit, or the last night has come. You quit by the word `quit`
+  or `exit` and no other, and the only command that brings the last night is sleep at home on day 20.
+
 ## What's checked at run time
 That no two of the story's changes are the same is checked when it begins.
 

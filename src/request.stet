@@ -18,6 +18,7 @@ pub type Request =
   | map
   | help
   | quit
+  | how_to_quit
   | nothing
 
 const separators = ascii_set(" \t\r.,;:!?\"")
@@ -48,7 +49,8 @@ fn parse_words(words: [Str]) -> Request {
     ["notebook" | "notes" | "journal"] => :notebook
     ["map"] => :map
     ["help"] => :help
-    ["quit" | "q" | "exit"] => :quit
+    ["quit" | "exit"] => :quit
+    ["q"] => :how_to_quit
     ["do", _, ..] => :follow(name: phrase(words[1..]))
     else => :follow(name: phrase(words))
   }

@@ -60,7 +60,8 @@ pub fn Session.answer(edit self, line: Str) -> Text {
     :follow(name) => (old @game.habits.by_name).has(name) or identical(@game, old @game)
     :give_up(_) => @game.took_no_step_since(old @game)
     :accept(_) | :decline => @game.differs_only_in_habits(old @game)
-    :habits | :pockets | :notebook | :map | :help | :quit | :nothing => identical(@game, old @game)
+    :habits | :pockets | :notebook | :map | :help | :quit | :how_to_quit | :nothing =>
+      identical(@game, old @game)
   }
 
   // Unless the player asks to leave, only the calendar can end the story.
@@ -99,6 +100,7 @@ pub fn Session.answer(edit self, line: Str) -> Text {
       @has_quit = true
       page.say("The park goes on without you.")
     }
+    :how_to_quit => page.say("To leave the story, type QUIT. It isn't saved.")
     :nothing => {}
   }
 
