@@ -120,13 +120,23 @@ test "a run that was turned down doesn't displace an offer that awaits its answe
   expect play(edit story, "call it out, habits").starts_with("\"out\", from the office: south")
 }
 
-test "a broken habit is announced again when it's next done, unless it was ever turned down" {
+test "a broken habit is announced again when it's next done, even if it was once turned down" {
   var story = with_an_offer()
-  is_declined = each(false, true)
-  if is_declined { _ = play(edit story, "no") }
-  answer = play(edit story, "call it in, break in, {to_bed}, no, {to_work}")
-  expect answer.contains("done this before") == not is_declined
-  expect play(edit story, "call it in, habits").starts_with("\"in\", from home: north, east")
+  if each(false, true) { _ = play(edit story, "no") }
+  _ = play(edit story, "call it in, break in, {to_bed}")
+  if each(false, true) { _ = play(edit story, "no") }
+  expect play(edit story, to_work).contains("before: north, east, east, east, north, work.")
+  expect play(edit story, "call it in").contains("you need only say \"in\"")
+  expect play(edit story, "habits").starts_with("\"in\", from home: north, east")
+}
+
+test "naming a run cancels no other run's no, and a naming that's refused cancels nothing" {
+  var story = with_an_offer()
+  _ = play(edit story, "no, {to_bed}, no, call it out, break out")
+  expect not play(edit story, to_work).contains("done this before")
+  expect not play(edit story, each("call it look", "call it")).contains("Your feet")
+  expect play(edit story, to_bed).contains("before: south, west, west, west, south, sleep.")
+  expect not play(edit story, "no, {to_work}").contains("done this before")
 }
 
 test "mistakes and commands that take no time aren't part of a run" {
