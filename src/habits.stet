@@ -17,6 +17,9 @@ pub type Habits {
     every _, habit in @by_name { habit.steps() != run.steps() }
   }
 
+  // A `no` doesn't outlast the naming of its run.
+  claim every _, habit in @by_name { not @declined.has(habit.steps()) }
+
 pub fn Habits.new() -> Habits { Habits {} }
 
 pub fn Habits.name_of(self, steps: [Step]) -> Text? {
@@ -75,6 +78,21 @@ pub spec fn Habits.has_offered(self, run: Run, announced: Run?) -> Bool {
     announced is none and (@on_offer == run or @has_open_offer())
   } else {
     announced == run and @on_offer == run
+  }
+}
+
+// The run that was on offer has joined those that are turned down.
+pub spec fn Habits.has_declined_offer(self, before: Habits) -> Bool {
+  every steps: List<Step> {
+    @declined.has(steps) == (before.declined.has(steps) or steps == before.on_offer?.steps())
+  }
+}
+
+// The same runs are turned down, apart from any that is now a habit.
+pub spec fn Habits.still_declines_unnamed(self, before: Habits) -> Bool {
+  every steps: List<Step> {
+    is_habit = any _, habit in @by_name { habit.steps() == steps }
+    @declined.has(steps) == (before.declined.has(steps) and not is_habit)
   }
 }
 

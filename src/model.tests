@@ -206,7 +206,11 @@ fn Model.follow(edit self, habit: [Move], answer: Str) -> List<Place> {
 fn Model.obey(edit self, line: Str, answer: Str) -> List<Place> {
   if line.strip_prefix("call it ") is some(name) {
     expect answer.starts_with("Your feet") == (@offer is not none and not @habits.has(name))
-    if not @habits.has(name) and @offer.take() is some(run) { @habits[name] = run }
+    if not @habits.has(name) and @offer.take() is some(run) {
+      @habits[name] = run
+      @declined.retain(other => other != run)
+    }
+
     []
   } else if line == "no" {
     expect answer.starts_with("Nothing is on offer") == (@offer is none)
@@ -339,6 +343,24 @@ test "a player with regular indulgences agrees with the model too" (seed: u64) {
     if to != from and haunts.has(to) and not story.is_over() {
       model.take_turn(edit story, indulgence(to))
     }
+  }
+}
+
+// With just two names, a naming is often refused, and a habit is soon broken.
+const second_thoughts: List<Text> = [
+  "no", "no", "call it alpha", "call it beta", "break alpha", "break beta",
+]
+
+test "a player who often thinks again agrees with the model too" (seed: u64) {
+  var story = Session.new(), model = Model {}, rng = random.new(seed)
+  while not story.is_over() {
+    line = if model.offer is not none and rng.below(2) == 0 {
+      second_thoughts[rng.below(second_thoughts.size)]
+    } else {
+      model.next_line(edit rng)
+    }
+
+    model.take_turn(edit story, line)
   }
 }
 

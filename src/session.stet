@@ -67,8 +67,12 @@ pub fn Session.answer(edit self, line: Str) -> Text {
   // Unless the player asks to leave, only the calendar can end the story.
   claim @is_over() == (old @has_quit or request.parse(line) == :quit or @game.world.is_over())
 
-  // Only `no` silences an offer.
-  claim request.parse(line) == :decline or @game.habits.declined == old @game.habits.declined
+  // Only `no` silences a run, and that lasts just until the same run is named.
+  claim match request.parse(line) {
+    :decline => @game.habits.has_declined_offer(old @game.habits)
+    :accept(_) => @game.habits.still_declines_unnamed(old @game.habits)
+    else => @game.habits.declined == old @game.habits.declined
+  }
 
   // A new habit is the run that was on offer, under the name that was typed.
   claim every name, habit in @game.habits.by_name {
