@@ -1,9 +1,7 @@
 # Notes
 
 ## Open questions
-- **Should `no` be for good?** A run that was turned down is never announced again, even if it's
-  later named and then broken. It can still be taken up, by `call it` after doing it again, but only
-  while no other offer awaits an answer. The alternative is to announce it again after a while.
+None.
 
 ## Rules that must always hold
 1. A habit does exactly the commands that I learned it from, whatever I name or break later.
@@ -17,6 +15,7 @@
    hasn't happened.
 7. I can always get home.
 8. Only `quit`, `exit`, the end of my input or the last night ends my story.
+9. A run is kept from being announced by my `no` only if I haven't named it since.
 
 ## Other rules
 - A run is the same commands from the same place: at least three commands, on at least two lines.
@@ -30,9 +29,10 @@
 - A run only goes on past a line that ends in work or sleep if it began at home and went out
   before any sleep, and the next line ends in work or sleep too. Work or sleep in the middle of a
   habit doesn't end a run.
-- One offer stands at a time, until it's named or the next replaces it. After `no`, that run isn't
-  announced again, but can still be named while it stands. When it's next done it goes back on offer
-  silently, unless another offer awaits an answer. `habits` shows which one stands.
+- One offer stands at a time, until it's named or the next replaces it. `habits` shows which.
+- After `no`, a run isn't announced, but can still be named while it stands. When it's next done it
+  goes back on offer silently, unless another offer awaits an answer.
+- `no` lasts until that run is named. Naming another run, or a naming that's refused, leaves it.
 - A run that's already a habit isn't offered. A broken habit is like any other run, and is offered
   again when it's next done.
 - A name is any words that aren't already a command or a habit. It's kept and compared in lower

@@ -30,6 +30,7 @@ Offers
 - A run that's long enough is reported when the clerk turns off it, at work or sleep, or when it has
   been done twice in a row. It goes on offer, and is passed on to be announced, unless it's a habit
   already or `no` turned it down.
+- `no` turns down just the run on offer, and that lasts until that very run is named, and no longer.
 - No command or habit changes an offer that awaits your answer without announcing the new one.
 
 Habits

@@ -171,6 +171,7 @@ pub fn Game.accept_offer(edit self, name: Str) {
 
   claim if fails { identical(self, old self) }
   claim @differs_only_in_habits(old self) and @habits.differs_only_in(name, old @habits)
+  claim @habits.still_declines_unnamed(old @habits)
 
   @habits.accept(name)
 }
@@ -179,11 +180,7 @@ pub fn Game.decline_offer(edit self) {
   claim succeeds == (old @habits.on_offer is not none)
   claim @differs_only_in_habits(old self) and @habits.on_offer == old @habits.on_offer
   claim identical(@habits.by_name, old @habits.by_name)
-  claim every steps in @habits.declined {
-    (old @habits.declined).has(steps) or steps == @habits.on_offer?.steps()
-  }
-
-  claim if @habits.on_offer is some(run) { @habits.declined.has(run.steps()) }
+  claim @habits.has_declined_offer(old @habits)
 
   @habits.decline()
 }

@@ -51,11 +51,13 @@ pub fn Habits.accept(edit self, name: Str) {
   run = @on_offer else fail NamingError.nothing_offered
   if @by_name.has(name) { fail NamingError.name_taken }
 
+  steps = run.steps()
+  @declined.retain(other => other != steps)
   @by_name[name] = run
   @on_offer = none
 }
 
-// The run stays on offer, in case of second thoughts, but isn't announced again.
+// The run stays on offer, in case of second thoughts, but isn't announced until it's been named.
 pub fn Habits.decline(edit self) {
   run = @on_offer else fail NamingError.nothing_offered
   @declined.push_unique(run.steps())
