@@ -139,6 +139,38 @@ test "naming a run cancels no other run's no, and a naming that's refused cancel
   expect not play(edit story, "no, {to_work}").contains("done this before")
 }
 
+test "naming shows which run was named, though it went on offer silently" {
+  var story = with_an_offer()
+  _ = play(edit story, "no, {to_bed}, no, {to_work}")
+  expect story.answer("call it out") == """
+    Your feet have it by heart. From now on, you need only say "out".
+
+    "out", from home: north, east, east, east, north, work.
+
+    (If you ever wonder what you're walking past, BREAK "out".)
+
+    [Day 3, 5:00 pm, at the office]
+    """
+}
+
+test "naming a habit of habits shows it in full, as the list of habits does" {
+  var story = with_an_offer()
+  expect play(edit story, "call it in, {to_bed}, call it out").ends_with(
+    "\"out\", from the office: south, west, west, west, south, sleep. [Day 3, 8:25 am, at home]"
+  )
+
+  _ = play(edit story, "in, out")
+  ending = """
+    "day", from home: "in", "out". In full: north, east, east, east, north,
+    work, south, west, west, west, south, sleep.
+
+    [Day 4, 8:25 am, at home]
+    """
+  expect story.answer("call it day")
+    == "Your feet have it by heart. From now on, you need only say \"day\".\n\n{ending}"
+  expect story.answer("habits").ends_with("sleep.\n\n{ending}")
+}
+
 test "mistakes and commands that take no time aren't part of a run" {
   var story = Session.new()
   expect play(edit story, "{to_work}, {to_bed}, n, n, e, map, e, xyzzy, e, sleep, n, work")
