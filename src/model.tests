@@ -91,12 +91,9 @@ fn Model.check_notebook(self, answer: Str) {
   }
 }
 
-// An offer, with its habits spelled out, is something that was done twice without overlapping.
-fn Model.check_done_twice(edit self, answer: Str) {
-  outline = between(answer, "done this before: ", ".") else return
-  var from = Place.all.first_where(place => answer.contains("It begins {place.whereabouts()}."))
-    else panic("an offer says where it begins")
-  var run = List<Move>()
+// The moves that a printed list of commands and habits stands for.
+fn Model.expanded(self, outline: Str, start: Place) -> List<Move> {
+  var run = List<Move>(), from = start
   for part in outline.split_text(", ") {
     if between(part, "\"", "\"") is some(name) {
       run.extend(@habits[name])
@@ -107,6 +104,15 @@ fn Model.check_done_twice(edit self, answer: Str) {
     from = run[run.size - 1].to()
   }
 
+  run
+}
+
+// An offer, with its habits spelled out, is something that was done twice without overlapping.
+fn Model.check_done_twice(edit self, answer: Str) {
+  outline = between(answer, "done this before: ", ".") else return
+  from = Place.all.first_where(place => answer.contains("It begins {place.whereabouts()}."))
+    else panic("an offer says where it begins")
+  run = @expanded(outline, from)
   var starts = List<Int>()
   for at in 0..@moves.size {
     if @moves[at..].starts_with(run) { starts.push(at) }
@@ -116,14 +122,28 @@ fn Model.check_done_twice(edit self, answer: Str) {
   @unanswered = run
 }
 
-// A new habit is the run that was last announced, if the player had yet to answer that.
-fn Model.check_named(edit self, name: Str, listing: Str) {
-  run = @unanswered.take() else return
-  entry = listing.cut_text("\"{name}\", from {run[0].from.title}: ").1
-    else panic("the habit doesn't begin where the offer did")
+// A new habit is the run that was last announced, if the player had yet to answer that. Either way,
+// the answer shows it as `habits` does, with the commands that it's held to when it's followed.
+fn Model.check_named(edit self, name: Str, answer: Str, listing: Str) {
+  habit = @habits[name]
+  if @unanswered.take() is some(run) { expect habit == run }
+
+  heading = "\"{name}\", from {habit[0].from.title}: "
+  entry = between(listing, heading, " [Day") else panic("the habit is listed, with where it begins")
   (brief, rest) = entry.cut('.')
-  in_full = rest?.strip_prefix(" In full: ") else brief
-  expect in_full.cut('.').0 == run.map(move => move.command).join(", ")
+  in_full = rest?.strip_prefix(" In full: ") else entry
+  expect in_full == habit.map(move => move.command).join(", ") + "."
+  expect @expanded(brief, habit[0].from) == habit
+
+  hint = if @habits.size == 1 {
+    "(If you ever wonder what you're walking past, BREAK \"{name}\".) "
+  } else {
+    ""
+  }
+
+  expect answer
+    == "Your feet have it by heart. From now on, you need only say \"{name}\"."
+      + " {heading}{entry} {hint}{@clerk.status()}"
 }
 
 fn Model.name_of(self, moves: [Move]) -> Text? {
@@ -278,7 +298,7 @@ fn Model.take_turn(edit self, edit story: Session, line: Str) {
 
   @check_done_twice(answer)
   if answer.starts_with("Your feet") {
-    @check_named(line.trim_prefix("call it "), play(edit story, "habits"))
+    @check_named(line.trim_prefix("call it "), answer, play(edit story, "habits"))
   }
 
   due: Text? = if story.is_over() { none } else { @due_offer(copy @moves[moves_before..]) }
