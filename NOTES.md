@@ -16,6 +16,7 @@ None.
 7. I can always get home.
 8. Only `quit`, `exit`, the end of my input or the last night ends my story.
 9. A run is kept from being announced by my `no` only if I haven't named it since.
+10. When I name a habit, I'm shown just the commands that it will do.
 
 ## Other rules
 - A run is the same commands from the same place: at least three commands, on at least two lines.
@@ -37,6 +38,7 @@ None.
   again when it's next done.
 - A name is any words that aren't already a command or a habit. It's kept and compared in lower
   case, and `.,;:!?"` are ignored.
+- Naming a habit prints its paragraph just as `habits` lists it, before any hint about `break`.
 - A habit begins only at the place where it was learned. It can be broken anywhere, in no time.
 - To break a habit is to give it up. That shows today's scenes on its route in full, from anywhere,
   and never what has left no trace.

@@ -65,6 +65,7 @@ That no two of the story's changes are the same is checked when it begins.
   rule. In random playthroughs, a plain model works out for itself the time, each offer, where a
   habit stops and the words for why, what's noticed, the notebook and the ending. Each reason that
   can stop a habit has an example too.
+- That naming a habit shows just the commands that it will do, as `habits` lists them.
 - Which commands are impossible where, what each does, and how many minutes it takes. These are
   compared with the model on every day and at every place, around 9, 5 and 7 o'clock.
 - That a morning's habit and an evening's are offered as a day, and that breaking a habit tells of

@@ -171,7 +171,10 @@ fn Session.accept(edit self, chosen: Text?, edit page: Page) {
 
   @game.accept_offer(name) catch e { return page.say(habit_narration.naming_problem(e)) }
   page.say("Your feet have it by heart. From now on, you need only say \"{name}\".")
-  if @game.habits.by_name.size == 1 {
+
+  known = @game.habits
+  page.say(habit_narration.definition(name, known.by_name[name], known))
+  if known.by_name.size == 1 {
     page.say("(If you ever wonder what you're walking past, BREAK \"{name}\".)")
   }
 }
