@@ -47,6 +47,8 @@ The park
 - A habit that finishes notices nothing, and leaves every change waiting. A habit that's stopped,
   or a command by hand, notices just what shows where the clerk then stands.
 - A change shows for the rest of its day, and then for as long as its trace lasts.
+- A drama's remark for a given time is that of its last change to have begun, or else small talk,
+  and never that of a change that's still to come.
 - Breaking a habit reveals every waiting change that shows along its route, and none from elsewhere
   or from the future.
 - Whatever is noticed is added to the notebook, and no change is noticed twice.
@@ -70,6 +72,8 @@ That no two of the story's changes are the same is checked when it begins.
   compared with the model on every day and at every place, around 9, 5 and 7 o'clock.
 - That a morning's habit and an evening's are offered as a day, and that breaking a habit tells of
   the shut footbridge.
+- That `talk` prints the right regular's remark, for the time when the talk begins. This is tried
+  for every regular, all through every day that they can be met.
 - The three references and who says goodbye, on both sides of each edge.
 - Reading commands and names, a habit's single sentence, that one story can see every change, and
   that the program never panics.

@@ -46,4 +46,17 @@ pub fn Drama.latest(self, now: Time) -> read Change? {
   @changes.last_where(change => change.begins <= now)
 }
 
-pub fn Drama.remark(self, now: Time) -> Str { @latest(now)?.remark else @small_talk }
+pub fn Drama.remark(self, now: Time) -> Str {
+  // Nobody speaks of a change before it has happened.
+  claim result == @small_talk
+    or any change in @changes { change.begins <= now and result == change.remark }
+
+  // A change is spoken of from when it begins until a later one does.
+  claim every at, change in @changes {
+    if change.begins <= now and (every later in @changes[at + 1..] { now < later.begins }) {
+      result == change.remark
+    }
+  }
+
+  @latest(now)?.remark else @small_talk
+}

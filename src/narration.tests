@@ -1,0 +1,71 @@
+// Visits every place on every day, and checks what's printed of the regulars against the calendar.
+import ./plain_clerk { Clerk }
+import ./playing { stay_in }
+import ./park { Place }
+import ./regulars { Regular }
+import ./session { Session }
+
+type Visitor { story: Session, clerk: Clerk }
+
+table way_to(place: Place) -> Str {
+  :home         => ""
+  :lodge        => "north"
+  :pond         => "north east"
+  :footbridge   => "north east east"
+  :glasshouse   => "north east north"
+  :bandstand    => "north east south"
+  :chess_tables => "north east south east"
+  :rose_walk    => "north east south east east"
+  :kiosk        => "north east south east east north"
+  :office       => "north east south east east north north"
+}
+
+fn on_one_line(text: Str) -> Text { text.words().list().join(" ") }
+
+// At home in the morning, without ever having been out.
+fn newcomer(day: Int) -> Visitor {
+  var story = Session.new()
+  stay_in(edit story, day - 1)
+  Visitor { story, clerk: Clerk { day } }
+}
+
+fn Visitor.can_reach(self, place: Place) -> Bool {
+  place != :footbridge or not @clerk.is_bridge_shut()
+}
+
+// Returns the first paragraph of the answer. The others are sights, offers and the status.
+fn Visitor.enter(edit self, command: Str) -> Text {
+  answer = @story.answer(command)
+  if @clerk.refusal(command) is none { @clerk.perform(command, is_habit: false) }
+  expect answer.ends_with(@clerk.status())
+  on_one_line(answer.cut_text("\n\n").0)
+}
+
+// What the regular here has to say: their remark on the latest change that has begun, if any has.
+fn due_remark(clerk: Clerk) -> Text {
+  regular = Regular.all.first_where(regular => regular.haunt == clerk.place)
+    else panic("only a regular can be talked to")
+  tale = dramas.of(regular)
+  begun = tale.changes.filter(
+    change => (change.begins.day, change.begins.minute) <= (clerk.day, clerk.minute)
+  )
+  latest = begun.max_by(change => (change.begins.day, change.begins.minute))
+  on_one_line(latest?.remark else tale.small_talk)
+}
+
+test "on every day, each regular speaks of the latest change, and never of one that's to come" {
+  start = newcomer(each(1..=20))
+  for regular in Regular.all {
+    var visitor = copy start
+    if not visitor.can_reach(regular.haunt) { continue }
+    for way in way_to(regular.haunt).words() { _ = visitor.enter(way) }
+    expect visitor.clerk.place == regular.haunt
+
+    // The clerk talks without a pause through five o'clock, when the evening's changes begin.
+    while visitor.clerk.refusal("talk") is none {
+      due = due_remark(visitor.clerk)
+      expect visitor.enter("talk") == due
+      if not (16 * 60 + 30 <= visitor.clerk.minute <= 17 * 60) { _ = visitor.enter("sit") }
+    }
+  }
+}
