@@ -74,6 +74,8 @@ That no two of the story's changes are the same is checked when it begins.
   the shut footbridge.
 - That `talk` prints the right regular's remark, for the time when the talk begins. This is tried
   for every regular, all through every day that they can be met.
+- That a place's description has its regular just when they are there. This is tried at every place
+  on every day that it can be reached, on arriving and by `look`.
 - The three references and who says goodbye, on both sides of each edge.
 - Reading commands and names, a habit's single sentence, that one story can see every change, and
   that the program never panics.

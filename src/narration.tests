@@ -69,3 +69,43 @@ test "on every day, each regular speaks of the latest change, and never of one t
     }
   }
 }
+
+// The text names the regular who can be talked to here, if there is one, and nobody else.
+fn check_company(clerk: Clerk, text: Str) {
+  expect text.starts_with(clerk.place.description())
+  for regular in Regular.all {
+    is_here = regular.haunt == clerk.place and clerk.refusal("talk") is none
+    expect text.contains("{regular.title}, {regular.role}, is here.") == is_here
+    expect text.count(regular.title) == Int(is_here)
+  }
+}
+
+test "on every day, a place's description has its regular just when they are there" {
+  start = newcomer(each(1..=20))
+  for place in Place.all {
+    var visitor = copy start
+    if not visitor.can_reach(place) { continue }
+    for way in way_to(place).words() {
+      arrival = visitor.enter(way)
+      check_company(visitor.clerk, arrival)
+    }
+
+    expect visitor.clerk.place == place
+    while visitor.clerk.refusal("look") is none {
+      clerk = visitor.clerk
+      check_company(clerk, visitor.enter("look"))
+      _ = visitor.enter("sit")
+    }
+  }
+}
+
+test "on every day, coming back to a place doesn't bring back a regular who is away" {
+  var visitor = newcomer(each(1..=20))
+  circuit = "north east north south south east east north south west west north west south"
+  for way in "{circuit} {circuit}".words() {
+    arrival = visitor.enter(way)
+    for regular in Regular.all.filter(regular => arrival.contains(regular.title)) {
+      expect regular.haunt == visitor.clerk.place and visitor.clerk.refusal("talk") is none
+    }
+  }
+}
