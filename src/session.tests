@@ -63,6 +63,13 @@ test "a regular talks of the latest change" {
   expect play(edit story, "n, talk").contains("Bait")
 }
 
+test "on the first morning, Edie doesn't speak of that evening" {
+  var story = Session.new()
+  expect play(edit story, "n, e, s, talk")
+    == `"I'm not stopping," says Edie. "I'm only resting the basket."`
+      + " [Day 1, 8:47 am, at the bandstand]"
+}
+
 // On the evening of day 2, at the office, with the morning's walk on offer.
 fn with_an_offer() -> Session {
   var story = Session.new()
@@ -334,6 +341,14 @@ test "the ways out show that the footbridge is shut" {
   var story = Session.new()
   stay_in(edit story, 7)
   expect play(edit story, "n, e").contains("east is the footbridge (shut), west")
+}
+
+test "the day after the gale, the pond is described without Wilf" {
+  var story = with_habits()
+  _ = play(edit story, "day, day, day, day, n, e, s, e, e, n, n, work, s, s, w, w, n, w, s, sleep")
+  answer = play(edit story, "n, e, look")
+  expect answer.contains("ducks who expect little. North is") and not answer.contains("Wilf")
+  expect answer.ends_with("[Day 9, 8:39 am, at the pond]")
 }
 
 test "an offer says where its run begins" {
