@@ -56,8 +56,10 @@ The park
   after dark can sleep.
 
 The end
-- The story is over just when you have quit, or the last night has come. You quit by the word `quit`
-  or `exit` and no other, and the only command that brings the last night is sleep at home on day 20.
+- The story is over just when you have quit, or the last night has come. The only command that
+  brings the last night is sleep at home on day 20.
+- Of a line's words, only `quit` or `exit`, by itself, asks to quit. Splitting the line into words,
+  and that the program reads on until the story or the input ends, are only tested.
 
 ## What's checked at run time
 That no two of the story's changes are the same is checked when it begins.
