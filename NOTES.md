@@ -17,6 +17,12 @@ None.
 8. Only `quit`, `exit`, the end of my input or the last night ends my story.
 9. A run is kept from being announced by my `no` only if I haven't named it since.
 10. When I name a habit, I'm shown just the commands that it will do.
+11. A delivery counts only if I took the thing from its sender and gave it to its receiver that same
+    morning, and no errand counts twice in a day.
+12. An outcome is there to notice from the morning after its errand's third delivery, by hand or by
+    habit, and never otherwise.
+13. A habit with an errand in it still does exactly its commands and shows me nothing on the way, or
+    stops and says why.
 
 ## Other rules
 - A run is the same commands from the same place: at least three commands, on at least two lines.
@@ -36,8 +42,8 @@ None.
 - `no` lasts until that run is named. Naming another run, or a naming that's refused, leaves it.
 - A run that's already a habit isn't offered. A broken habit is like any other run, and is offered
   again when it's next done.
-- A name is any words that aren't already a command or a habit. It's kept and compared in lower
-  case, and `.,;:!?"` are ignored.
+- A name is any words that aren't already a command or a habit, so it can't begin with `take` or
+  `give`. It's kept and compared in lower case, and `.,;:!?"` are ignored.
 - Naming a habit prints its paragraph just as `habits` lists it, before any hint about `break`.
 - A habit begins only at the place where it was learned. It can be broken anywhere, in no time.
 - To break a habit is to give it up. That shows today's scenes on its route in full, from anywhere,
@@ -52,8 +58,29 @@ None.
   breaking any habit that goes there says so, but that isn't kept in the notebook.
 - On day 20 there's no work, and sleep at any hour ends the story.
 - A change is noticed once, and kept in the notebook. A `look` that finds nothing new repeats the
-  latest change there, if it still shows.
+  latest change of the drama there, if it still shows.
 - A regular says goodbye to a clerk who noticed most of their drama, including its last change.
 - `quit` and `exit` end the story at once. `q` only says how to leave, takes no time, and can't be a
   habit's name.
 - Input that isn't from a terminal is echoed, so that the output reads as a transcript.
+
+### Errands
+- There are four: Wilf's letter for Mrs Pell on days 3 to 7, Edie's handkerchief for Miss Quill on 8
+  to 12, Mr Sokol's chess move for Nurse Okafor on 11 to 15, and Mr Abbot's handbill for Mr Finch on
+  13 to 16. On each of its days, one is open at its sender's place until it's taken, or until noon.
+- An open errand is mentioned when the clerk walks there by hand, looks there, has a habit stopped
+  short there, or breaks a habit that goes there. A habit that runs to its end mentions none.
+- Mentions go by the time after the command, and never enter the notebook. They come in the order
+  above, after all else but an offer or the status line.
+- `take` and `give` take 4 minutes each, or 2 by habit, and must begin before 12:00. Any words after
+  them are ignored. They join runs like any other step, and by habit their words aren't printed.
+- After dusk's refusal, the first reason that applies is given. For `take`: no errand is open here;
+  the clerk has one already. For `give`: the clerk has none; it's noon or later; it's the wrong place.
+- The clerk carries one errand at a time, besides any bun, and `pockets` lists it. At sleep, one
+  that's undelivered silently goes back to its sender, and counts for nothing.
+- An errand's third delivery earns its outcome, a change at the sender's place that lasts from the
+  next morning to the end, in the same words. Later deliveries earn nothing more.
+- An outcome is told after any other change that's noticed there with it, and `break` lists its
+  place in the usual order. It doesn't alter remarks, goodbyes, or what a second `look` repeats.
+- The account counts every delivery, even if there are none. An earned outcome counts as noticed or
+  still there, and an unearned one counts nowhere.
