@@ -5,6 +5,7 @@ pub const last_day = 20
 // These are minutes after midnight.
 pub const waking = 8 * 60 + 25
 pub const office_opens = 9 * 60
+pub const noon = 12 * 60
 pub const office_closes = 17 * 60
 pub const dusk = 19 * 60
 
@@ -22,13 +23,7 @@ pub fn Time.on_the_clock(self) -> Text {
 }
 
 pub fn Time.part_of_day(self) -> Str {
-  if @minute < 12 * 60 {
-    "morning"
-  } else if @minute < office_closes {
-    "afternoon"
-  } else {
-    "evening"
-  }
+  if @minute < noon { "morning" } else if @minute < office_closes { "afternoon" } else { "evening" }
 }
 
 const mornings: [Str; last_day] = [

@@ -310,7 +310,7 @@ const names: List<Text> = ["alpha", "beta", "gamma", "delta", "epsilon", "zeta",
 
 const whims: List<Text> = [
   "north", "south", "east", "west", "look", "sit", "talk", "buy bun", "eat bun", "feed ducks",
-  "work", "sleep",
+  "take", "give", "work", "sleep",
 ]
 
 table toward_work(place: Place, is_bridge_shut: Bool) -> Str {

@@ -20,6 +20,8 @@ pub fn deed(command: Command, before: World, after: World, is_familiar: Bool) ->
     :buy => "Mrs Pell picks you out the bun with the most currants, and you put it in your pocket."
     :eat => "You eat the bun. You count five currants, out of professional interest."
     :feed => "You share out the bun, and take some trouble to be fair to the duck with one foot."
+    :pick_up => (after.carrying else panic("the clerk has just taken an errand")).taking()
+    :give => (before.carrying else panic("the clerk had an errand to give")).giving()
     :work => "{reception(before.minutes_late())} You copy out other people's shipwrecks until five."
     :sleep if after.is_over() => "You hang up your hat."
     :sleep => "You hang up your hat, eat something, and sleep. {weather(after.time.day)}"
@@ -45,6 +47,15 @@ pub fn second_look(world: World) -> Text? {
   drama = dramas.of(try regulars.at(world.place))
   latest = try drama.latest(world.time)
   latest.sight(world.time)
+}
+
+pub fn pockets(world: World) -> Text {
+  match (world.has_bun, world.carrying) {
+    (false, none) => "You have a latchkey."
+    (true, none) => "You have a latchkey and a bun."
+    (false, some(errand)) => "You have a latchkey and {errand.description()}."
+    (true, some(errand)) => "You have a latchkey, a bun and {errand.description()}."
+  }
 }
 
 fn reception(late: Int) -> Text {
@@ -83,6 +94,11 @@ pub fn reason(obstacle: Obstacle) -> Text {
     :away(regular) => "{regular.title} isn't here today"
     :no_bun => "you have no bun"
     :has_bun => "there's already a bun in your pocket"
+    :no_errand_here => "nobody here has an errand for you"
+    :has_errand => "you already have an errand"
+    :nothing_to_deliver => "you have nothing to deliver"
+    :past_noon => "it was wanted before noon"
+    :meant_for(receiver) => "it's for {receiver.title}, {receiver.haunt.whereabouts()}"
     :office_closed => "the office shuts at five"
     :office_gone => "Harker & Lyle have moved across the river, and the door is locked"
     :not_tired => "you have never in your life slept before five o'clock"

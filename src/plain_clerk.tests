@@ -1,12 +1,16 @@
 // A plain model of what the clerk can do, how long it takes, and the words for why not. It shares
 // only the names of the places with the program, so that it doesn't share the program's mistakes.
 import ./park { Place }
+import ./plain_errands { chores }
 
 pub data Clerk {
   day: Int = 1,
   minute: Int = 8 * 60 + 25,
   place: Place = :home,
   has_bun: Bool = false,
+  carrying: Int? = none,  // An errand goes by its position in `chores`.
+  taken_today: List<Int> = [],
+  delivered: List<(Int, Int)> = [],  // Each errand, with the day.
   minutes_saved: Int = 0,
   punctual_days: Int = 0,
 }
@@ -57,6 +61,11 @@ table absence(place: Place, day: Int) -> Str? {
   _                | _       => none
 }
 
+pub fn Clerk.open_at(self, place: Place) -> Int? {
+  id = try chores.find_where(chore => chore.from == place and chore.days.has(@day))
+  if @minute >= 12 * 60 or @taken_today.has(id) { none } else { id }
+}
+
 pub fn Clerk.refusal(self, command: Str) -> Text? {
   if @day > 20 {
     return "there are no more mornings on this side of the river"
@@ -83,6 +92,12 @@ pub fn Clerk.refusal(self, command: Str) -> Text? {
     "talk" | "buy bun" if absence(@place, @day) is some(reason) => reason
     "buy bun" if @has_bun => "there's already a bun in your pocket"
     "eat bun" | "feed ducks" if not @has_bun => "you have no bun"
+    "take" if @open_at(@place) is none => "nobody here has an errand for you"
+    "take" if @carrying is not none => "you already have an errand"
+    "give" if @carrying is none => "you have nothing to deliver"
+    "give" if @minute >= 12 * 60 => "it was wanted before noon"
+    "give" if @carrying is some(id) and chores[id].to != @place =>
+      "it's for {chores[id].receiver}, {chores[id].to.whereabouts()}"
     "work" if @day == 20 => "Harker & Lyle have moved across the river, and the door is locked"
     "work" if @minute >= 17 * 60 => "the office shuts at five"
     "sleep" if @day < 20 and @minute < 17 * 60 =>
@@ -95,22 +110,30 @@ pub fn Clerk.perform(edit self, command: Str, is_habit: Bool) {
   minutes = match command {
     "work" | "sleep" => 0
     "look" | "buy bun" | "eat bun" => 2
-    "talk" | "feed ducks" => 4
+    "talk" | "feed ducks" | "take" | "give" => 4
     "sit" => 20
     else => 6
   }
 
+  open = @open_at(@place)
   @minute += if is_habit { minutes / 2 } else { minutes }
   if is_habit { @minutes_saved += minutes / 2 }
   @place = leads_to(@place, command) else panic("the command wasn't refused")
   match command {
     "buy bun" => @has_bun = true
     "eat bun" | "feed ducks" => @has_bun = false
+    "take" => {
+      @carrying = open
+      @taken_today.push(open else panic("the command wasn't refused"))
+    }
+    "give" => @delivered.push((@carrying.take() else panic("the command wasn't refused"), @day))
     "work" => {
       if @minute <= 9 * 60 { @punctual_days += 1 }
       @minute = 17 * 60
     }
     "sleep" => {
+      @carrying = none
+      @taken_today = []
       @day += 1
       @minute = 8 * 60 + 25
     }

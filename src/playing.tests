@@ -15,3 +15,10 @@ pub fn play(edit story: Session, lines: Str) -> Text {
 pub fn stay_in(edit story: Session, days: Int) {
   for _ in 0..days { _ = play(edit story, "sit, ".repeat(26) + "sleep") }
 }
+
+// On the morning of day 3, at home, with the habits "in" and "out".
+pub fn with_both_crossings() -> Session {
+  var story = Session.new()
+  _ = play(edit story, "{to_work}, {to_bed}, {to_work}, call it in, {to_bed}, call it out")
+  story
+}

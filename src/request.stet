@@ -70,6 +70,8 @@ fn parse_command(words: [Str]) -> Command? {
     ["buy"] | ["buy", "bun"] | ["buy", "a", "bun"] => :buy
     ["eat"] | ["eat", "bun"] | ["eat", "the", "bun"] => :eat
     ["feed"] | ["feed", "ducks"] | ["feed", "the", "ducks"] => :feed
+    ["take", ..] => :pick_up
+    ["give", ..] => :give
     ["work"] => :work
     ["sleep"] | ["go", "to", "bed" | "sleep"] => :sleep
     [way] | ["go" | "walk", way] => :go(try parse_direction(way))
@@ -83,6 +85,8 @@ fn parse_direction(word: Str) -> Direction? {
 
 expect parse(each("n", "North", "  go  north. ", "walk n")) == :act(:go(:north))
 expect parse(each("l", "look at the ducks", "x bench")) == :act(:look)
+expect parse(each("take", "Take the letter", "take north")) == :act(:pick_up)
+expect parse(each("give", "give it to Mrs Pell", "give up")) == :act(:give)
 expect parse(" ") == :nothing
 expect parse(each("go", "do go", "\"Go\"")) == :follow(name: "go")
 expect parse(each("talk to Mr. Abbot", "greet the keeper")) == :address(:abbot, :talk)

@@ -21,6 +21,7 @@ const help = """
   look, sit                  look around, or let some time pass
   talk                       have a word with whoever is here
   buy bun, eat, feed ducks   buns are sold at the kiosk
+  take, give                 run an errand for someone, before noon
   work, sleep                at the office, and at home
   call it NAME, no           take up the habit on offer, or turn it down
   NAME, do NAME              follow a habit, in half the time
@@ -95,8 +96,7 @@ pub fn Session.answer(edit self, line: Str) -> Text {
     :follow(name) => @follow(name, edit page)
     :give_up(name) => @give_up(name, edit page)
     :habits => @list_habits(edit page)
-    :pockets =>
-      page.say("You have a latchkey{if @game.world.has_bun { " and a bun" } else { "" }}.")
+    :pockets => page.say(narration.pockets(@game.world))
     :notebook => @read_notebook(edit page)
     :map => page.show(park.plan)
     :help => page.show(help)

@@ -1,6 +1,6 @@
 // Each reason that can stop a habit, in the words that the player reads. The fallen tree and the
 // wrong starting place are in session.tests.
-import ./playing { play, stay_in, to_bed, to_work }
+import ./playing { play, stay_in, with_both_crossings }
 import ./session { Session }
 
 // Goes round a lap twice, and names it.
@@ -74,13 +74,6 @@ test "a habit can't talk to someone who is away" {
     == "step 3 of 5 (talk): Wilf isn't here today. [Day 9, 8:31 am, at the pond]"
 }
 
-// On the morning of day 3, at home, with the habits "in" and "out".
-fn with_both_crossings() -> Session {
-  var story = Session.new()
-  _ = play(edit story, "{to_work}, {to_bed}, {to_work}, call it in, {to_bed}, call it out")
-  story
-}
-
 test "a habit that sets out too late finds the office shut" {
   var story = with_both_crossings()
   expect stop_in(edit story, "sit, ".repeat(25) + "in")
@@ -117,4 +110,48 @@ test "a habit of two idle days stops at the end of the story" {
     "stops at step 58 of 114 (north): there are no more mornings on this side of the river."
   )
   expect story.is_over() and answer.ends_with("THE END")
+}
+
+// On the morning of day 5, at home. The habit "post" takes Wilf's letter on the way to work.
+fn with_a_postal_round() -> Session {
+  var story = with_both_crossings()
+  posting = "n, e, take, e, e, give, n, work"
+  _ = play(edit story, "{posting}, out, {posting}, call it post, out")
+  story
+}
+
+test "a habit stops where there's no errand any more" {
+  var story = with_a_postal_round()
+  stay_in(edit story, 3)
+  expect stop_in(edit story, "post")
+    == "step 3 of 8 (take): nobody here has an errand for you. [Day 8, 8:31 am, at the pond]"
+}
+
+test "a habit that takes an errand just before noon can't deliver it" {
+  var story = with_a_postal_round()
+  expect stop_in(edit story, "sit, ".repeat(10) + "look, look, look, look, post")
+    == "step 6 of 8 (give): it was wanted before noon. [Day 5, 12:07 pm, at the kiosk]"
+}
+
+test "a habit that only delivers stops if the errand wasn't taken" {
+  var story = with_both_crossings()
+  _ = play(edit story, "n, e, take, e, e, give, n, work, out")
+  _ = play(edit story, "n, e, take, look, e, e, give, n, work, call it run, out")
+  expect stop_in(edit story, "n, e, run")
+    == "step 3 of 5 (give): you have nothing to deliver. [Day 5, 8:43 am, at the kiosk]"
+}
+
+test "a habit can't take a second errand, or give one to the wrong person" {
+  var story = Session.new()
+  stay_in(edit story, 10)
+  _ = play(edit story, "n, e, s, e, take, w, n, e, give, w, w, s")
+  stay_in(edit story, 1)
+  _ = play(edit story, "n, e, look, s, e, take, sit, call it fetch")
+  _ = play(edit story, "w, n, e, give, sit, call it bring, w, w, s")
+  stay_in(edit story, 1)
+  expect stop_in(edit story, "n, take, e, fetch")
+    == "step 3 of 3 (take): you already have an errand. [Day 13, 8:47 am, at the chess tables]"
+  expect stop_in(edit story, "bring")
+    == "step 4 of 4 (give): it's for Mr Finch, in the rose walk."
+      + " [Day 13, 8:56 am, on the footbridge]"
 }

@@ -1,9 +1,21 @@
 // What the clerk can do, and what comes of it.
-import ./calendar { Time, dusk, evening, last_day, morning, office_closes, office_opens }
+import ./calendar { Time, dusk, evening, last_day, morning, noon, office_closes, office_opens }
+import ./errands { Delivery, Errand }
 import ./park { Direction, Place, neighbor }
 import ./regulars { Regular, is_away }
 
-pub type Command = go(Direction) | look | sit | talk | buy | eat | feed | work | sleep
+pub type Command =
+  | go(Direction)
+  | look
+  | sit
+  | talk
+  | buy
+  | eat
+  | feed
+  | pick_up
+  | give
+  | work
+  | sleep
 
 // As the player would type it.
 pub fn Command.text(self) -> Text {
@@ -15,6 +27,8 @@ pub fn Command.text(self) -> Text {
     :buy => "buy bun"
     :eat => "eat bun"
     :feed => "feed ducks"
+    :pick_up => "take"
+    :give => "give"
     :work => "work"
     :sleep => "sleep"
   }
@@ -30,6 +44,7 @@ table minutes(command: Command) -> Int {
   :go(_)                => 6
   :look or :buy or :eat => 2
   :talk or :feed        => 4
+  :pick_up or :give     => 4
   :sit                  => 20
   :work or :sleep       => 0
 }
@@ -45,6 +60,11 @@ pub type Obstacle =
   | away(Regular)
   | no_bun
   | has_bun
+  | no_errand_here
+  | has_errand
+  | nothing_to_deliver
+  | past_noon
+  | meant_for(Regular)
   | office_closed
   | office_gone
   | not_tired
@@ -54,6 +74,8 @@ pub type World {
   pub readonly time: Time,
   pub readonly place: Place = :home,
   pub readonly has_bun: Bool = false,
+  pub readonly carrying: Errand? = none,
+  pub readonly deliveries: List<Delivery> = [],
   pub readonly minutes_saved: Int = 0,
   pub readonly punctual_days: Int = 0,
 }
@@ -76,6 +98,16 @@ pub fn World.company(self) -> Regular? {
 }
 
 pub fn World.is_shut(self, place: Place) -> Bool { place == :footbridge and 8 <= @time.day <= 10 }
+
+// An errand that was taken today is either still carried or has been delivered.
+fn World.is_open(self, errand: Errand) -> Bool {
+  is_taken = @carrying == errand or @deliveries.has(Delivery { errand, day: @time.day })
+  errand.is_wanted_on(@time.day) and @time.minute < noon and not is_taken
+}
+
+fn World.errand_here(self) -> Errand? {
+  Errand.all.first_where(errand => errand.sender.haunt == @place and @is_open(errand))
+}
 
 fn World.way_home(self) -> Direction? {
   match @place {
@@ -107,6 +139,12 @@ pub fn World.obstacle(self, command: Command) -> Obstacle? {
     :buy if @has_bun => :has_bun
     :feed if @place != :pond => :only_at(:pond)
     :eat | :feed if not @has_bun => :no_bun
+    :pick_up if @errand_here() is none => :no_errand_here
+    :pick_up if @carrying is not none => :has_errand
+    :give if @carrying is none => :nothing_to_deliver
+    :give if @time.minute >= noon => :past_noon
+    :give if @carrying is some(errand) and errand.receiver.haunt != @place =>
+      :meant_for(errand.receiver)
     :work if @place != :office => :only_at(:office)
     :work if @time.day == last_day => :office_gone
     :work if @time.minute >= office_closes => :office_closed
@@ -120,7 +158,7 @@ pub fn World.obstacle(self, command: Command) -> Obstacle? {
 pub fn World.after(self, command: Command, pace: Pace = :by_hand) -> World {
   if @obstacle(command) is not none { return self }
 
-  var next = self
+  var next = copy self
   saved = if pace == :by_habit { minutes(command) / 2 } else { 0 }
   next.time.minute += minutes(command) - saved
   next.minutes_saved += saved
@@ -129,11 +167,20 @@ pub fn World.after(self, command: Command, pace: Pace = :by_hand) -> World {
     :look | :sit | :talk => {}
     :buy => next.has_bun = true
     :eat | :feed => next.has_bun = false
+    :pick_up => next.carrying = @errand_here()
+    :give => {
+      errand = @carrying else panic("there's something to deliver")
+      next.deliveries.push(Delivery { errand, day: @time.day })
+      next.carrying = none
+    }
     :work => {
       if @minutes_late() <= 0 { next.punctual_days += 1 }
       next.time = evening(@time.day)
     }
-    :sleep => next.time = morning(@time.day + 1)
+    :sleep => {
+      next.time = morning(@time.day + 1)
+      next.carrying = none
+    }
   }
 
   next

@@ -51,18 +51,24 @@ test "someone who is away can't be talked to or bought from" {
 }
 
 fn World.as_clerk(self) -> Clerk {
+  today = @deliveries.filter(delivery => delivery.day == @time.day)
+  var taken_today = today.map(delivery => Int(delivery.errand))
+  if @carrying is some(errand) { taken_today.push(Int(errand)) }
   Clerk {
     day: @time.day,
     minute: @time.minute,
     place: @place,
     has_bun: @has_bun,
+    carrying: @carrying.map(errand => Int(errand)),
+    taken_today,
+    delivered: @deliveries.map(delivery => (Int(delivery.errand), delivery.day)),
     minutes_saved: @minutes_saved,
     punctual_days: @punctual_days,
   }
 }
 
 fn check_every_command(world: World) {
-  others: List<Command> = [:look, :sit, :talk, :buy, :eat, :feed, :work, :sleep]
+  others: List<Command> = [:look, :sit, :talk, :buy, :eat, :feed, :pick_up, :give, :work, :sleep]
   for command in Direction.all.map(way => Command.go(way)) + others {
     refusal = world.as_clerk().refusal(command.text())
     expect world.obstacle(command).map(narration.reason) == refusal
@@ -75,11 +81,24 @@ fn check_every_command(world: World) {
 }
 
 test "every command agrees with the plain model, everywhere, on each side of each set hour" {
-  minute = 60 * each(9, 17, 19) + each(-1, 0, 1)
+  minute = 60 * each(9, 12, 17, 19) + each(-1, 0, 1)
   has_bun = each(false, true)
   for day in 1..=21 {
     for place in Place.all {
       check_every_command(World { time: Time { day, minute }, place, has_bun })
+    }
+  }
+}
+
+test "so does every command when an errand is carried, or was delivered today or yesterday" {
+  errand = each(Errand.all)
+  minute = each(9 * 60, 12 * 60 - 1, 12 * 60, 17 * 60, 19 * 60)
+  for day in errand.first_day..=errand.last_day {
+    for place in Place.all {
+      world = at(place, Time { day, minute })
+      check_every_command(World { ..world, carrying: errand })
+      check_every_command(World { ..world, deliveries: [Delivery { errand, day }] })
+      check_every_command(World { ..world, deliveries: [Delivery { errand, day: day - 1 }] })
     }
   }
 }

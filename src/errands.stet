@@ -1,0 +1,65 @@
+// The errands that the regulars have for the clerk.
+import ./regulars { Regular }
+
+pub table Errand | sender: Regular | thing: Str | receiver: Regular | first_day: Int
+    | last_day: Int {
+  letter       | :wilf  | "a letter"       | :pell   | 3  | 7
+  handkerchief | :edie  | "a handkerchief" | :quill  | 8  | 12
+  chess_move   | :sokol | "a chess move"   | :okafor | 11 | 15
+  handbill     | :abbot | "a handbill"     | :finch  | 13 | 16
+}
+
+pub data Delivery { errand: Errand, day: Int }
+
+pub fn Errand.is_wanted_on(self, day: Int) -> Bool { @first_day <= day <= @last_day }
+
+// As in "a letter for Mrs Pell".
+pub fn Errand.description(self) -> Text { "{@thing} for {@receiver.title}" }
+
+pub fn Errand.taking(self) -> Str {
+  match self {
+    :letter => """
+      "It's for my dad," says Wilf. "Mrs Pell gives it to the postman. I'm not allowed past the
+      bridge." It is addressed to THE SEA.
+      """
+    :handkerchief => """
+      Edie digs to the bottom of her basket. "It's the Mayor's," she says, "but I can hear the poor
+      woman sneezing from here."
+      """
+    :chess_move => """
+      Mr Sokol writes it on a scrap of lining, and folds it small. "It is a bad move," he says. "It
+      took me all night."
+      """
+    :handbill => """
+      "Mr Finch goes into a great many houses," says Mr Abbot. He has drawn the cat himself, with a
+      ruler.
+      """
+  }
+}
+
+pub fn Errand.giving(self) -> Str {
+  match self {
+    :letter => """
+      Mrs Pell reads the address, and finds a stamp in the sugar tin. "Somebody ought to be writing
+      to somebody," she says.
+      """
+    :handkerchief => """
+      "I have do use for it," says Miss Quill, and uses it.
+      """
+    :chess_move => """
+      Nurse Okafor copies it on to the back of her hand. "He stays awake for these," she says.
+      """
+    :handbill => """
+      Mr Finch studies the drawing. "I shall look inside the pianos," he says. "It is where I would
+      go."
+      """
+  }
+}
+
+test "nobody sends two errands, or is away on a day when they have one to send or receive" {
+  errand = each(Errand.all)
+  expect Errand.all.count(other => other.sender == errand.sender) == 1
+  for day in errand.first_day..=errand.last_day {
+    expect not regulars.is_away(errand.sender, day) and not regulars.is_away(errand.receiver, day)
+  }
+}

@@ -1,0 +1,103 @@
+// Runs errands by typing.
+import ./playing { play, stay_in, with_both_crossings }
+import ./session { Session }
+
+// At home in the morning, without ever having been out.
+fn on_day(day: Int) -> Session {
+  var story = Session.new()
+  stay_in(edit story, day - 1)
+  story
+}
+
+// The first paragraph of the last answer.
+fn reply(edit story: Session, lines: Str) -> Text {
+  (earlier, last) = lines.cut_last(',')
+  if last is not none { _ = play(edit story, earlier) }
+  story.answer(last else lines).cut_text("\n\n").0.words().list().join(" ")
+}
+
+test "help lists take and give" {
+  var story = Session.new()
+  expect story.answer("help").contains(
+    "at the kiosk\ntake, give                 run an errand for someone, before noon\nwork, sleep"
+  )
+}
+
+test "the letter goes from Wilf to Mrs Pell, beside a bun, and makes the clerk late" {
+  var story = with_both_crossings()
+  expect reply(edit story, "give") == "You can't: you have nothing to deliver."
+  expect reply(edit story, "n, take") == "You can't: nobody here has an errand for you."
+  expect play(edit story, "e, talk, look, take the letter")
+    == `"It's for my dad," says Wilf. "Mrs Pell gives it to the postman. I'm not allowed past the`
+      + ` bridge." It is addressed to THE SEA. [Day 3, 8:47 am, at the pond]`
+  expect reply(edit story, "take") == "You can't: nobody here has an errand for you."
+  expect reply(edit story, "look, pockets") == "You have a latchkey and a letter for Mrs Pell."
+  expect reply(edit story, "give") == "You can't: it's for Mrs Pell, at the kiosk."
+  expect reply(edit story, "e, e, buy bun, pockets")
+    == "You have a latchkey, a bun and a letter for Mrs Pell."
+  expect play(edit story, "give it to mrs pell")
+    == `Mrs Pell reads the address, and finds a stamp in the sugar tin. "Somebody ought to be`
+      + ` writing to somebody," she says. [Day 3, 9:07 am, at the kiosk]`
+  expect reply(edit story, "give") == "You can't: you have nothing to deliver."
+  expect reply(edit story, "pockets") == "You have a latchkey and a bun."
+  expect reply(edit story, "n, work").starts_with("You are 13 minutes late")
+}
+
+test "the handkerchief goes from Edie to Miss Quill" {
+  var story = on_day(8)
+  expect reply(edit story, "n, e, s, take")
+    == `Edie digs to the bottom of her basket. "It's the Mayor's," she says, "but I can hear the`
+      + ` poor woman sneezing from here."`
+  expect reply(edit story, "pockets") == "You have a latchkey and a handkerchief for Miss Quill."
+  expect reply(edit story, "n, n, give") == `"I have do use for it," says Miss Quill, and uses it.`
+}
+
+test "the handbill and the chess move can be run in one morning, but only one at a time" {
+  var story = on_day(13)
+  expect reply(edit story, "n, take")
+    == `"Mr Finch goes into a great many houses," says Mr Abbot. He has drawn the cat himself,`
+      + " with a ruler."
+  expect reply(edit story, "e, s, e, take") == "You can't: you already have an errand."
+  expect reply(edit story, "give") == "You can't: it's for Mr Finch, in the rose walk."
+  expect reply(edit story, "e, give")
+    == `Mr Finch studies the drawing. "I shall look inside the pianos," he says. "It is where I`
+      + ` would go."`
+  expect reply(edit story, "w, take")
+    == `Mr Sokol writes it on a scrap of lining, and folds it small. "It is a bad move," he says.`
+      + ` "It took me all night."`
+  expect reply(edit story, "w, n, e, give")
+    == `Nurse Okafor copies it on to the back of her hand. "He stays awake for these," she says.`
+}
+
+test "a delivery has to begin before noon, and what's undelivered goes back overnight" {
+  var story = with_both_crossings()
+  dawdle = "n, e, take, e, e, " + "sit, ".repeat(9) + "talk, look"
+  expect play(edit story, "{dawdle}, give").ends_with("she says. [Day 3, 12:03 pm, at the kiosk]")
+
+  _ = play(edit story, "n, work, out, {dawdle}, look")
+  expect reply(edit story, "give") == "You can't: it was wanted before noon."
+  expect reply(edit story, "n, give") == "You can't: it was wanted before noon."
+  expect reply(edit story, "work, pockets") == "You have a latchkey and a letter for Mrs Pell."
+  expect reply(edit story, "out, pockets") == "You have a latchkey."
+  expect reply(edit story, "n, e, e, e, give") == "You can't: you have nothing to deliver."
+}
+
+test "an errand that has been delivered can't be taken again until the next day" {
+  var story = with_both_crossings()
+  expect reply(edit story, "n, e, take, e, e, give, w, w, take")
+    == "You can't: nobody here has an errand for you."
+  expect reply(edit story, "e, e, n, work, out, n, e, take").starts_with("\"It's for my dad")
+}
+
+const posting = "n, e, take, e, e, give, n, work"
+
+test "an errand wears into a habit, which delivers without a word" {
+  var story = with_both_crossings()
+  expect play(edit story, "{posting}, out, {posting}")
+    .contains("done this before: north, east, take, east, east, give, north, work.")
+  name = each("take the air", "give")
+  expect reply(edit story, "call it {name}") == "\"{name}\" already means something else."
+  expect play(edit story, "call it post, out, post")
+    == "You go through \"post\", with your eyes on your boots, and find yourself at the office with"
+      + " the day's work done. [Day 5, 5:00 pm, at the office]"
+}
