@@ -101,3 +101,47 @@ test "an errand wears into a habit, which delivers without a word" {
     == "You go through \"post\", with your eyes on your boots, and find yourself at the office with"
       + " the day's work done. [Day 5, 5:00 pm, at the office]"
 }
+
+const letter_is_open = "(An errand at the pond: Wilf has a letter for Mrs Pell, at the kiosk."
+  + " TAKE it, and GIVE it before noon.)"
+
+test "an errand is mentioned on arriving and on looking, until it's taken" {
+  var story = with_both_crossings()
+  expect play(edit story, "n, e").ends_with("{letter_is_open} [Day 3, 8:37 am, at the pond]")
+  expect not play(edit story, "talk").contains("An errand")
+  expect play(edit story, "look")
+    .ends_with("Most are misspelled. {letter_is_open} [Day 3, 8:43 am, at the pond]")
+  expect not play(edit story, "notebook").contains("An errand")
+  expect not play(edit story, "take, look").contains("An errand")
+}
+
+test "a mention goes by the time after the command" {
+  var story = on_day(6)
+  expect play(edit story, "sit, ".repeat(10) + "n, e, look")
+    .ends_with("{letter_is_open} [Day 6, 11:59 am, at the pond]")
+  expect play(edit story, "look").ends_with("a green line. [Day 6, 12:01 pm, at the pond]")
+  expect reply(edit story, "take") == "You can't: nobody here has an errand for you."
+}
+
+test "a habit mentions an errand where it's stopped short, but not where it finishes" {
+  var story = with_both_crossings()
+  _ = play(edit story, "look, n, e, sit, e, e, n, work, out, look, n, e, look, call it start")
+  expect play(edit story, "in")
+    == "\"in\" stops at step 1 of 6 (north): it begins at home, and you aren't there."
+      + " {letter_is_open} [Day 4, 8:41 am, at the pond]"
+
+  answer = play(edit story, "w, s, start")
+  expect answer.contains("at the pond 7 minutes later.") and not answer.contains("An errand")
+}
+
+test "breaking a habit mentions the errands on its route, in order, after what it reveals" {
+  var story = Session.new()
+  round = "n, e, s, e, w, n, w, s"
+  _ = play(edit story, "{round}, {round}, call it round")
+  stay_in(edit story, 12)
+  expect play(edit story, "break round").ends_with(
+    "(An errand at the chess tables: Mr Sokol has a chess move for Nurse Okafor, on the footbridge."
+      + " TAKE it, and GIVE it before noon.) (An errand at the lodge: Mr Abbot has a handbill for"
+      + " Mr Finch, in the rose walk. TAKE it, and GIVE it before noon.) [Day 13, 8:25 am, at home]"
+  )
+}

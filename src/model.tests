@@ -6,6 +6,7 @@ import ./dramas
 import ./park { Place }
 import ./plain_clerk { Clerk, leads_to }
 import ./plain_diary { Diary, Move, joined }
+import ./plain_errands { chores }
 import ./playing { play }
 import ./regulars { Regular }
 import ./session { Session }
@@ -82,8 +83,21 @@ fn Model.check_break(self, answer: Str, route: [Place], has_news: Bool) {
     == not (has_news or is_blocked)
 }
 
+// Just the errands that are open at these places are mentioned, in order, and after all else but an
+// offer or the status line.
+fn Model.check_mentions(self, answer: Str, places: [Place]) {
+  due = chores.filter(chore => places.has(chore.from) and @clerk.open_at(chore.from) is not none)
+  expect answer.count("An errand") == due.size
+  if due.is_empty() { return }
+
+  mentions = due.map(chore => chore.mention()).join(" ")
+  expect answer.contains("{mentions} * You have done this before")
+    or answer.ends_with("{mentions} {@clerk.status()}")
+}
+
 // The notebook has each change that was noticed, once, in the words that it was first told in.
 fn Model.check_notebook(self, answer: Str) {
+  @check_mentions(answer, [])
   for change in changes {
     for (text, _) in @passages(change) {
       expect times_told(answer, text) == Int(@notebook.has(text))
@@ -292,6 +306,10 @@ fn Model.take_turn(edit self, edit story: Session, line: Str) {
   expect story.is_over() == (@clerk.day > 20)
   expect answer.ends_with(if story.is_over() { "THE END" } else { @clerk.status() })
   @check_sights(answer, attended, is_look: line == "look" and not attended.is_empty())
+  is_heedful = line is "north" | "south" | "east" | "west" | "look"
+    or line.starts_with("do ")
+    or line.starts_with("break ")
+  @check_mentions(answer, if is_heedful { attended[..] } else { [] })
   if line.starts_with("break ") and not attended.is_empty() {
     @check_break(answer, attended, has_news: @seen.size > seen_before)
   }
@@ -376,6 +394,55 @@ test "a player who often thinks again agrees with the model too" (seed: u64) {
   while not story.is_over() {
     line = if model.offer is not none and rng.below(2) == 0 {
       second_thoughts[rng.below(second_thoughts.size)]
+    } else {
+      model.next_line(edit rng)
+    }
+
+    model.take_turn(edit story, line)
+  }
+}
+
+// The first step of a shortest way.
+fn way_toward(clerk: Clerk, goal: Place) -> Text {
+  var reached: List<Place> = [goal]
+  for at in 0..Place.all.size {
+    for from in Place.all.filter(place => not (place == :footbridge and clerk.is_bridge_shut())) {
+      way = ["north", "south", "east", "west"].first_where(
+        way => leads_to(from, way) == reached[at]
+      ) else continue
+      if from == clerk.place { return way }
+      reached.push_unique(from)
+    }
+  }
+
+  panic("every errand can be run")
+}
+
+// The next step of an errand, if there's one to run.
+fn errand_line(clerk: Clerk) -> Text? {
+  if clerk.minute >= 12 * 60 { return none }
+
+  if clerk.carrying is some(id) {
+    return if clerk.place == chores[id].to { "give" } else { way_toward(clerk, chores[id].to) }
+  }
+
+  chore = try chores.first_where(chore => clerk.open_at(chore.from) is not none)
+  if clerk.place == chore.from { "take" } else { way_toward(clerk, chore.from) }
+}
+
+test "a player who runs errands agrees with the model too" (seed: u64) {
+  var story = Session.new(), model = Model {}, rng = random.new(seed)
+  while not story.is_over() {
+    has_habit_to_try = model.habits.any((_, moves) => {
+      moves[0].from == model.clerk.place and moves.any(move => move.command is "take" | "give")
+    })
+
+    line = if model.unanswered is not none and rng.below(4) == 0 {
+      "call it {names[rng.below(names.size)]}"
+    } else if not has_habit_to_try
+        and rng.below(20) > 0
+        and errand_line(model.clerk) is some(step) {
+      step
     } else {
       model.next_line(edit rng)
     }

@@ -2,6 +2,7 @@
 import ./attention { Note }
 import ./calendar { weather }
 import ./dramas
+import ./errands { Errand }
 import ./park { Direction, neighbor }
 import ./regulars
 import ./world { Command, Obstacle, World }
@@ -47,6 +48,14 @@ pub fn second_look(world: World) -> Text? {
   drama = dramas.of(try regulars.at(world.place))
   latest = try drama.latest(world.time)
   latest.sight(world.time)
+}
+
+pub fn mention(errand: Errand) -> Text {
+  """
+    (An errand {errand.sender.haunt.whereabouts()}: {errand.sender.title} has
+    {errand.description()}, {errand.receiver.haunt.whereabouts()}. TAKE it, and GIVE it before
+    noon.)
+    """
 }
 
 pub fn pockets(world: World) -> Text {

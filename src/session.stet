@@ -135,7 +135,7 @@ fn Session.act(edit self, command: Command, edit page: Page) {
     page.say(sight)
   }
 
-  @tell(news, edit page)
+  @tell(news, mentions_errands: command is :go(_) | :look, page: edit page)
 }
 
 fn Session.follow(edit self, name: Str, edit page: Page) {
@@ -151,14 +151,19 @@ fn Session.follow(edit self, name: Str, edit page: Page) {
   }
 
   if stop is some(short) { page.say(habit_narration.interruption(name, steps, short)) }
-  @tell(news, edit page)
+  @tell(news, mentions_errands: stop is not none, page: edit page)
 }
 
-fn Session.tell(self, news: News, edit page: Page) {
+fn Session.tell(self, news: News, mentions_errands: Bool, edit page: Page) {
   for note in news.notes { page.say(note.text()) }
+  if mentions_errands { @mention_errands([@game.world.place], edit page) }
   if news.offer is some(run) and not @is_over() {
     page.say(habit_narration.offer(run, @game.habits))
   }
+}
+
+fn Session.mention_errands(self, places: [Place], edit page: Page) {
+  for errand in @game.world.open_errands(places) { page.say(narration.mention(errand)) }
 }
 
 fn Session.accept(edit self, chosen: Text?, edit page: Page) {
@@ -185,8 +190,7 @@ fn Session.decline(edit self, edit page: Page) {
 }
 
 fn Session.give_up(edit self, name: Str, edit page: Page) {
-  is_blocked = @game.habits.by_name.get(name) is some(habit)
-    and habit.places().any(place => @game.world.is_shut(place))
+  route: List<Place> = @game.habits.by_name.get(name)?.places() else []
   notes = @game.break_habit(name) catch game.UnknownHabit {} {
     return page.say("You have no habit called \"{name}\".")
   }
@@ -194,13 +198,14 @@ fn Session.give_up(edit self, name: Str, edit page: Page) {
   page.say(
     "You give up \"{name}\". For once you go over its ground in your mind, a yard at a time."
   )
-  if is_blocked {
+  if route.any(place => @game.world.is_shut(place)) {
     page.say(narration.fallen_tree())
   } else if notes.is_empty() {
     page.say("If you have missed anything there, it has left no trace.")
   }
 
   for paragraph in narration.by_place(notes) { page.say(paragraph) }
+  @mention_errands(route, edit page)
 }
 
 fn Session.list_habits(self, edit page: Page) {

@@ -266,7 +266,8 @@ test "a habit doesn't begin in the wrong place" {
   var story = with_habits()
   expect play(edit story, "n, e, in")
     == "\"in\" stops at step 1 of 6 (north): it begins at home, and you aren't there."
-      + " [Day 4, 8:37 am, at the pond]"
+      + " (An errand at the pond: Wilf has a letter for Mrs Pell, at the kiosk. TAKE it, and GIVE"
+      + " it before noon.) [Day 4, 8:37 am, at the pond]"
 }
 
 test "a scene that a habit passed over is found later by its trace" {

@@ -105,9 +105,11 @@ fn World.is_open(self, errand: Errand) -> Bool {
   errand.is_wanted_on(@time.day) and @time.minute < noon and not is_taken
 }
 
-fn World.errand_here(self) -> Errand? {
-  Errand.all.first_where(errand => errand.sender.haunt == @place and @is_open(errand))
+pub fn World.open_errands(self, places: [Place]) -> List<Errand> {
+  Errand.all.filter(errand => places.has(errand.sender.haunt) and @is_open(errand))
 }
+
+fn World.errand_here(self) -> Errand? { @open_errands([@place]).first() }
 
 fn World.way_home(self) -> Direction? {
   match @place {
