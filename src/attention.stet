@@ -25,6 +25,23 @@ pub fn Attention.new(take changes: List<Change>) -> Attention {
   Attention { waiting: changes }
 }
 
+fn Attention.knows(self, change: Change) -> Bool {
+  @waiting.has(change) or @notes.any(note => note.change == change)
+}
+
+// Any of these changes that is new waits with the rest, behind the others at its place. The waiting
+// changes are in the order of their places, which is the order that they are told in.
+pub fn Attention.including(take self, changes: [Change]) -> Attention {
+  for change in changes {
+    if @knows(change) { continue }
+
+    at = @waiting.find_where(other => Int(other.place) > Int(change.place)) else @waiting.size
+    @waiting.insert(at, change)
+  }
+
+  self
+}
+
 // Pays attention to these places, and returns what's new there.
 pub fn Attention.notice(edit self, places: [Place], now: Time) -> List<Note> {
   claim (old self).reveals(places, now, result, self)

@@ -1,5 +1,9 @@
 // The errands that the regulars have for the clerk.
+import ./calendar { morning }
+import ./drama { Change }
 import ./regulars { Regular }
+
+const deliveries_to_earn = 3
 
 pub table Errand | sender: Regular | thing: Str | receiver: Regular | first_day: Int
     | last_day: Int {
@@ -12,6 +16,18 @@ pub table Errand | sender: Regular | thing: Str | receiver: Regular | first_day:
 pub data Delivery { errand: Errand, day: Int }
 
 pub fn Errand.is_wanted_on(self, day: Int) -> Bool { @first_day <= day <= @last_day }
+
+// The change that these deliveries have earned, if any. They are in the order that they were made.
+pub fn Errand.outcome(self, deliveries: [Delivery]) -> Change? {
+  earner = try deliveries.filter(delivery => delivery.errand == self).get(deliveries_to_earn - 1)
+  Change {
+    place: @sender.haunt,
+    begins: morning(earner.day + 1),
+    scene: @outcome_text(),
+    trace: :lasting(@outcome_text()),
+    remark: "",  // It's no part of a drama, so nobody speaks of it.
+  }
+}
 
 // As in "a letter for Mrs Pell".
 pub fn Errand.description(self) -> Text { "{@thing} for {@receiver.title}" }
@@ -52,6 +68,23 @@ pub fn Errand.giving(self) -> Str {
     :handbill => """
       Mr Finch studies the drawing. "I shall look inside the pianos," he says. "It is where I would
       go."
+      """
+  }
+}
+
+fn Errand.outcome_text(self) -> Str {
+  match self {
+    :letter => """
+      A crew list has been scratched on the rim of the pond. You are on it, as MALE BOAT.
+      """
+    :handkerchief => """
+      A potted palm has been stood in front of the bandstand, facing in. It is labelled AUDIENCE.
+      """
+    :chess_move => """
+      A third seat has been drawn up to Mr Sokol's table. Its cushion has been cut to your measure.
+      """
+    :handbill => """
+      A thirty-second by-law has been pinned up under the rest. CLERKS MAY WALK ON THE GRASS.
       """
   }
 }

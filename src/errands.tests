@@ -1,5 +1,5 @@
 // Runs errands by typing.
-import ./playing { play, stay_in, with_both_crossings }
+import ./playing { play, posting, stay_in, with_a_postal_round, with_both_crossings }
 import ./session { Session }
 
 // At home in the morning, without ever having been out.
@@ -89,8 +89,6 @@ test "an errand that has been delivered can't be taken again until the next day"
   expect reply(edit story, "e, e, n, work, out, n, e, take").starts_with("\"It's for my dad")
 }
 
-const posting = "n, e, take, e, e, give, n, work"
-
 test "an errand wears into a habit, which delivers without a word" {
   var story = with_both_crossings()
   expect play(edit story, "{posting}, out, {posting}")
@@ -144,4 +142,45 @@ test "breaking a habit mentions the errands on its route, in order, after what i
       + " TAKE it, and GIVE it before noon.) (An errand at the lodge: Mr Abbot has a handbill for"
       + " Mr Finch, in the rose walk. TAKE it, and GIVE it before noon.) [Day 13, 8:25 am, at home]"
   )
+}
+
+const crew_list =
+  "A crew list has been scratched on the rim of the pond. You are on it, as MALE BOAT."
+
+test "the outcome comes the morning after the third delivery, by hand or by habit" {
+  var story = with_a_postal_round()
+  _ = play(edit story, each("post", posting))
+  expect not play(edit story, "s, w, w").contains("crew list")
+  expect not play(edit story, "look").contains("crew list")
+  expect play(edit story, "w, s, sleep, break post")
+    .ends_with("AT THE POND {crew_list} {letter_is_open} [Day 6, 8:25 am, at home]")
+}
+
+test "an errand that was taken three times but delivered twice earns nothing" {
+  var story = with_a_postal_round()
+  expect not play(edit story, "n, e, take, e, e, n, work, out, n, e").contains("crew list")
+  expect play(edit story, "take, e, e, give, n, work, out, n, e").contains(crew_list)
+}
+
+test "an outcome waits, is told last and once, and isn't what a second look repeats" {
+  var story = with_a_postal_round()
+  for _ in 5..=7 {
+    expect not play(edit story, "post").contains("crew list")
+    _ = play(edit story, "out")
+  }
+
+  expect play(edit story, "post")
+    .ends_with("that it shakes him. {crew_list} [Day 8, 8:31 am, at the pond]")
+  expect play(edit story, "look").ends_with("that it shakes him. [Day 8, 8:33 am, at the pond]")
+  expect reply(edit story, "talk").starts_with("\"I left her out,\" says Wilf.")
+
+  notebook = play(edit story, "notebook")
+  expect notebook.contains("that it shakes him. {crew_list} AT THE LODGE")
+  expect notebook.count("crew list") == 1
+}
+
+test "breaking a habit tells of a place with only an outcome in its usual turn" {
+  var story = with_a_postal_round()
+  _ = play(edit story, "post, s, w, w, w, s, sleep, post, out")
+  expect play(edit story, "break in").contains("AT THE POND {crew_list} ON THE FOOTBRIDGE")
 }

@@ -73,7 +73,8 @@ pub fn Game.act(edit self, command: Command) -> News {
   claim if fails { identical(self, old self) }
   claim @world == (old @world).after(command, :by_hand)
   claim if succeeds {
-    (old @attention).reveals([@world.place], @world.time, result.notes, @attention)
+    due = (old @attention).including(@world.outcomes())
+    due.reveals([@world.place], @world.time, result.notes, @attention)
   }
 
   claim identical(@habits.by_name, old @habits.by_name)
@@ -88,6 +89,7 @@ pub fn Game.act(edit self, command: Command) -> News {
 
   from = @world.place
   @world = @world.after(command)
+  @await_outcomes()
   offer = @record([Step { from, command, to: @world.place }])
   News { notes: @look_up(), offer }
 }
@@ -106,18 +108,21 @@ pub fn Game.follow_habit(edit self, name: Str) -> Outing {
 
   claim if succeeds { @offers_as_announced(old self, result.news.offer) }
 
-  // Whatever it passed over is still waiting.
+  // Whatever it passed over is still waiting, and so is whatever it earned.
   claim if succeeds and result.stop is none {
-    result.news.notes.is_empty() and identical(@attention, old @attention)
+    result.news.notes.is_empty()
+      and identical(@attention, (old @attention).including(@world.outcomes()))
   }
 
   claim if succeeds and result.stop is not none {
-    (old @attention).reveals([@world.place], @world.time, result.news.notes, @attention)
+    due = (old @attention).including(@world.outcomes())
+    due.reveals([@world.place], @world.time, result.news.notes, @attention)
   }
 
   habit = @habits.by_name.get(name) else fail UnknownHabit {}
   steps = habit.steps()
   stop = @world.follow(steps)
+  @await_outcomes()
   notes: List<Note> = if stop is none { [] } else { @look_up() }
   offer = @record(steps[..stop?.at else steps.size])
   Outing { steps, stop, news: News { notes, offer } }
@@ -184,6 +189,9 @@ pub fn Game.decline_offer(edit self) {
 
   @habits.decline()
 }
+
+// This comes before the clerk looks up, since a habit can earn an outcome and then sleep on it.
+fn Game.await_outcomes(edit self) { @attention = @attention.including(@world.outcomes()) }
 
 fn Game.look_up(edit self) -> List<Note> { @attention.notice([@world.place], @world.time) }
 

@@ -21,6 +21,7 @@ type Model {
   habits: Map<Text, List<Move>> = Map(),
   seen: Set<Int> = Set(),
   notebook: List<Text> = [],
+  outcomes_seen: Set<Int> = Set(),
 }
 
 const changes = dramas.all_changes()
@@ -49,7 +50,7 @@ fn Model.passages(self, change: Change) -> List<(Text, Bool)> {
 }
 
 // The answer tells just the unseen changes at these places whose scene or trace is there now.
-// A look that finds none of those tells the latest change here again.
+// A look that finds none of those, and no outcome, tells the latest change here again.
 fn Model.check_sights(edit self, answer: Str, places: [Place], is_look: Bool) {
   var due = List<Int>()
   for id, change in changes {
@@ -65,8 +66,9 @@ fn Model.check_sights(edit self, answer: Str, places: [Place], is_look: Bool) {
     }
   }
 
+  has_outcome = @check_outcomes(answer, places)
   latest = changes.find_last_where(change => change.place == @clerk.place and @has_begun(change))
-  if is_look and due.is_empty() and latest is some(id) { due.push(id) }
+  if is_look and due.is_empty() and not has_outcome and latest is some(id) { due.push(id) }
 
   for id, change in changes {
     for (text, is_there) in @passages(change) {
@@ -75,12 +77,36 @@ fn Model.check_sights(edit self, answer: Str, places: [Place], is_look: Bool) {
   }
 }
 
+// The answer tells just the unseen outcomes that are there at these places, each after the other
+// changes at its place. Returns whether there were any.
+fn Model.check_outcomes(edit self, answer: Str, places: [Place]) -> Bool {
+  seen_before = @outcomes_seen.size
+  for id, chore in chores {
+    is_due = places.has(chore.from) and @clerk.has_outcome(id) and not @outcomes_seen.has(id)
+    expect times_told(answer, chore.outcome) == Int(is_due)
+    rest = answer.cut_text(chore.outcome).1 else continue
+    @outcomes_seen.add(id)
+    for change in changes.filter(change => change.place == chore.from) {
+      expect @passages(change).all(((text, _)) => times_told(rest, text) == 0)
+    }
+  }
+
+  @outcomes_seen.size > seen_before
+}
+
+fn Model.things_noticed(self) -> Int { @seen.size + @outcomes_seen.size }
+
 // Breaking a habit tells of a way that's shut too, and says so if there's nothing at all to tell.
 fn Model.check_break(self, answer: Str, route: [Place], has_news: Bool) {
   is_blocked = route.has(:footbridge) and @clerk.is_bridge_shut()
   expect answer.contains("A fallen alder has shut the footbridge") == is_blocked
   expect answer.contains("If you have missed anything there, it has left no trace.")
     == not (has_news or is_blocked)
+
+  // An outcome doesn't change the order of the places.
+  headings =
+    Place.all.filter_map(place => answer.bytes.find_bytes(place.whereabouts().upper_ascii()))
+  expect headings.is_sorted()
 }
 
 // Just the errands that are open at these places are mentioned, in order, and after all else but an
@@ -98,6 +124,10 @@ fn Model.check_mentions(self, answer: Str, places: [Place]) {
 // The notebook has each change that was noticed, once, in the words that it was first told in.
 fn Model.check_notebook(self, answer: Str) {
   @check_mentions(answer, [])
+  for id, chore in chores {
+    expect times_told(answer, chore.outcome) == Int(@outcomes_seen.has(id))
+  }
+
   for change in changes {
     for (text, _) in @passages(change) {
       expect times_told(answer, text) == Int(@notebook.has(text))
@@ -289,9 +319,14 @@ fn Model.check_ending(self, answer: Str) {
     if not @seen.has(id) and change.trace is :lasting(_) { remaining += 1 }
   }
 
+  gone = 40 - @seen.size - remaining
+  for id in 0..chores.size {
+    if @clerk.has_outcome(id) and not @outcomes_seen.has(id) { remaining += 1 }
+  }
+
   expect answer.contains(
-    "Minutes saved, {@clerk.minutes_saved}. Things noticed, {@seen.size}. Still there, for anyone"
-      + " who looks, {remaining}. Gone without trace, {40 - @seen.size - remaining}."
+    "Minutes saved, {@clerk.minutes_saved}. Things noticed, {@things_noticed()}. Still there, for"
+      + " anyone who looks, {remaining}. Gone without trace, {gone}."
   )
 }
 
@@ -301,7 +336,7 @@ fn Model.take_turn(edit self, edit story: Session, line: Str) {
 
   answer = play(edit story, line)
   moves_before = @moves.size
-  seen_before = @seen.size
+  seen_before = @things_noticed()
   attended = @obey(line, answer)
   expect story.is_over() == (@clerk.day > 20)
   expect answer.ends_with(if story.is_over() { "THE END" } else { @clerk.status() })
@@ -311,7 +346,7 @@ fn Model.take_turn(edit self, edit story: Session, line: Str) {
     or line.starts_with("break ")
   @check_mentions(answer, if is_heedful { attended[..] } else { [] })
   if line.starts_with("break ") and not attended.is_empty() {
-    @check_break(answer, attended, has_news: @seen.size > seen_before)
+    @check_break(answer, attended, has_news: @things_noticed() > seen_before)
   }
 
   @check_done_twice(answer)

@@ -66,6 +66,11 @@ pub fn Clerk.open_at(self, place: Place) -> Int? {
   if @minute >= 12 * 60 or @taken_today.has(id) { none } else { id }
 }
 
+// Whether this errand's outcome is there today.
+pub fn Clerk.has_outcome(self, id: Int) -> Bool {
+  @delivered.count(((errand, day)) => errand == id and day < @day) >= 3
+}
+
 pub fn Clerk.refusal(self, command: Str) -> Text? {
   if @day > 20 {
     return "there are no more mornings on this side of the river"

@@ -8,6 +8,7 @@ pub data Chore {
   sender: Text,
   thing: Text,
   receiver: Text,
+  outcome: Text,
 }
 
 pub const chores: List<Chore> = [
@@ -18,6 +19,9 @@ pub const chores: List<Chore> = [
     sender: "Wilf",
     thing: "a letter",
     receiver: "Mrs Pell",
+    outcome: """
+      A crew list has been scratched on the rim of the pond. You are on it, as MALE BOAT.
+      """,
   },
   Chore {
     from: :bandstand,
@@ -26,6 +30,9 @@ pub const chores: List<Chore> = [
     sender: "Edie",
     thing: "a handkerchief",
     receiver: "Miss Quill",
+    outcome: """
+      A potted palm has been stood in front of the bandstand, facing in. It is labelled AUDIENCE.
+      """,
   },
   Chore {
     from: :chess_tables,
@@ -34,6 +41,9 @@ pub const chores: List<Chore> = [
     sender: "Mr Sokol",
     thing: "a chess move",
     receiver: "Nurse Okafor",
+    outcome: """
+      A third seat has been drawn up to Mr Sokol's table. Its cushion has been cut to your measure.
+      """,
   },
   Chore {
     from: :lodge,
@@ -42,6 +52,9 @@ pub const chores: List<Chore> = [
     sender: "Mr Abbot",
     thing: "a handbill",
     receiver: "Mr Finch",
+    outcome: """
+      A thirty-second by-law has been pinned up under the rest. CLERKS MAY WALK ON THE GRASS.
+      """,
   },
 ]
 

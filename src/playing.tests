@@ -2,6 +2,7 @@
 import ./session { Session }
 
 pub const to_work = "n, e, e, e, n, work"
+pub const posting = "n, e, take, e, e, give, n, work"
 pub const to_bed = "s, w, w, w, s, sleep"
 
 // Types each of the lines, which have commas between them. Returns the last answer as one line.
@@ -20,5 +21,13 @@ pub fn stay_in(edit story: Session, days: Int) {
 pub fn with_both_crossings() -> Session {
   var story = Session.new()
   _ = play(edit story, "{to_work}, {to_bed}, {to_work}, call it in, {to_bed}, call it out")
+  story
+}
+
+// On the morning of day 5, at home, after two deliveries of Wilf's letter. The habit "post" makes
+// another, on the way to work.
+pub fn with_a_postal_round() -> Session {
+  var story = with_both_crossings()
+  _ = play(edit story, "{posting}, out, {posting}, call it post, out")
   story
 }

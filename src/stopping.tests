@@ -1,6 +1,6 @@
 // Each reason that can stop a habit, in the words that the player reads. The fallen tree and the
 // wrong starting place are in session.tests.
-import ./playing { play, stay_in, with_both_crossings }
+import ./playing { play, stay_in, with_a_postal_round, with_both_crossings }
 import ./session { Session }
 
 // Goes round a lap twice, and names it.
@@ -110,14 +110,6 @@ test "a habit of two idle days stops at the end of the story" {
     "stops at step 58 of 114 (north): there are no more mornings on this side of the river."
   )
   expect story.is_over() and answer.ends_with("THE END")
-}
-
-// On the morning of day 5, at home. The habit "post" takes Wilf's letter on the way to work.
-fn with_a_postal_round() -> Session {
-  var story = with_both_crossings()
-  posting = "n, e, take, e, e, give, n, work"
-  _ = play(edit story, "{posting}, out, {posting}, call it post, out")
-  story
 }
 
 test "a habit stops where there's no errand any more" {

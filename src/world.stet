@@ -1,5 +1,6 @@
 // What the clerk can do, and what comes of it.
 import ./calendar { Time, dusk, evening, last_day, morning, noon, office_closes, office_opens }
+import ./drama { Change }
 import ./errands { Delivery, Errand }
 import ./park { Direction, Place, neighbor }
 import ./regulars { Regular, is_away }
@@ -110,6 +111,11 @@ pub fn World.open_errands(self, places: [Place]) -> List<Errand> {
 }
 
 fn World.errand_here(self) -> Errand? { @open_errands([@place]).first() }
+
+// All that the clerk's errands have earned so far, including any that begins tomorrow.
+pub fn World.outcomes(self) -> List<Change> {
+  Errand.all.filter_map(errand => errand.outcome(@deliveries))
+}
 
 fn World.way_home(self) -> Direction? {
   match @place {
