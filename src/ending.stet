@@ -43,6 +43,7 @@ fn account(world: World, attention: Attention) -> Text {
   remaining = attention.waiting.count(change => change.sight(evening(last_day)) is not none)
   """
     On the back, being a clerk, you draw up the account. Minutes saved, {world.minutes_saved}.
+    Errands run, {world.deliveries.size}.
     Things noticed, {attention.notes.size}. Still there, for anyone who looks, {remaining}.
     Gone without trace, {attention.waiting.size - remaining}.
     You can't get the columns to balance, and after a while you look out of the window.

@@ -1,5 +1,5 @@
 // Runs errands by typing.
-import ./playing { play, posting, stay_in, with_a_postal_round, with_both_crossings }
+import ./playing { play, posting, stay_in, to_bed, with_a_postal_round, with_both_crossings }
 import ./session { Session }
 
 // At home in the morning, without ever having been out.
@@ -183,4 +183,38 @@ test "breaking a habit tells of a place with only an outcome in its usual turn" 
   var story = with_a_postal_round()
   _ = play(edit story, "post, s, w, w, w, s, sleep, post, out")
   expect play(edit story, "break in").contains("AT THE POND {crew_list} ON THE FOOTBRIDGE")
+}
+
+test "an outcome that's never seen is still there in the account, and one not earned is nowhere" {
+  var story = on_day(3)
+  is_earned = each(false, true)
+  third = if is_earned { posting } else { "n, e, take, e, e, n, work" }
+  _ = play(edit story, "{posting}, {to_bed}, {posting}, {to_bed}, {third}, {to_bed}")
+  stay_in(edit story, 14)
+  expect play(edit story, "sleep").contains(
+    "Minutes saved, 0. Errands run, {if is_earned { 3 } else { 2 }}. Things noticed, 6. Still"
+      + " there, for anyone who looks, {if is_earned { 14 } else { 13 }}. Gone without trace, 21."
+  )
+}
+
+test "a clerk who runs every errand and goes everywhere sees every change and every outcome" {
+  var story = Session.new(), answer = ""
+  for day in 1..=20 {
+    if day is 3..=7 { _ = play(edit story, "n, e, take, e, e, give, w, w, w, s") }
+    if day is 8..=12 { _ = play(edit story, "n, e, s, take, n, n, give, s, w, s") }
+    if day is 11..=15 {
+      _ = play(edit story, "n, e, s, e, take, w, n, e, give, w, w, s")
+    }
+
+    if day is 13..=16 {
+      _ = play(edit story, "n, take, e, s, e, e, give, w, w, n, w, s")
+    }
+
+    answer = play(edit story, "n, e, s, e, e, n, n, work, s, w, e, s, w, w, n, n, s, w, s, sleep")
+  }
+
+  expect answer.contains(
+    "Errands run, 19. Things noticed, 44. Still there, for anyone who looks, 0. Gone without"
+      + " trace, 0."
+  )
 }

@@ -325,8 +325,9 @@ fn Model.check_ending(self, answer: Str) {
   }
 
   expect answer.contains(
-    "Minutes saved, {@clerk.minutes_saved}. Things noticed, {@things_noticed()}. Still there, for"
-      + " anyone who looks, {remaining}. Gone without trace, {gone}."
+    "Minutes saved, {@clerk.minutes_saved}. Errands run, {@clerk.delivered.size}. Things noticed,"
+      + " {@things_noticed()}. Still there, for anyone who looks, {remaining}. Gone without trace,"
+      + " {gone}."
   )
 }
 

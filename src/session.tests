@@ -375,7 +375,7 @@ test "a clerk who never goes out is a stranger to everyone" {
   stay_in(edit story, 19)
   answer = play(edit story, "sleep")
   expect answer.contains("One of them moves to let you by.")
-  expect answer.contains("Minutes saved, 0. Things noticed, 0.")
+  expect answer.contains("Minutes saved, 0. Errands run, 0. Things noticed, 0.")
   expect answer.contains("Still there, for anyone who looks, 13. Gone without trace, 27.")
 }
 
