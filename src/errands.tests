@@ -218,3 +218,73 @@ test "a clerk who runs every errand and goes everywhere sees every change and ev
       + " trace, 0."
   )
 }
+
+// On the morning of day 8, at home, with the footbridge shut.
+fn after_the_gale() -> Session {
+  var story = with_both_crossings()
+  _ = play(edit story, "in, out, call it day, day, day, day, day")
+  story
+}
+
+const long_way_to_bed = "s, s, w, w, n, w, s, sleep"
+
+test "breaking Edie's round shows her outcome, and the two errands that are open on it" {
+  var story = after_the_gale()
+  hanky = "n, e, s, take, n, n, give, s, s, e, e, n, n, work"
+  _ = play(edit story, "{hanky}, {long_way_to_bed}, {hanky}, call it hanky, {long_way_to_bed}")
+  expect play(edit story, "hanky, {long_way_to_bed}, break hanky").ends_with(
+    "AT THE BANDSTAND A potted palm has been stood in front of the bandstand, facing in. It is"
+      + " labelled AUDIENCE. (An errand at the bandstand: Edie has a handkerchief for Miss Quill,"
+      + " in the glasshouse. TAKE it, and GIVE it before noon.) (An errand at the chess tables: Mr"
+      + " Sokol has a chess move for Nurse Okafor, on the footbridge. TAKE it, and GIVE it before"
+      + " noon.) [Day 11, 8:25 am, at home]"
+  )
+}
+
+test "Mr Sokol's round stops on the day of the funeral, in front of his outcome" {
+  var story = after_the_gale()
+  stay_in(edit story, 3)
+  move = "n, e, s, e, take, w, n, e, give, e, n, work"
+  _ = play(edit story, "{move}, out, {move}, call it move, out, " + "move, out, ".repeat(3))
+  answer = play(edit story, "move")
+  expect answer.contains(
+    "\"move\" stops at step 5 of 12 (take): nobody here has an errand for you."
+  )
+  expect answer.ends_with(
+    "goes Mr Sokol. A third seat has been drawn up to Mr Sokol's table. Its cushion has been cut to"
+      + " your measure. [Day 16, 8:37 am, at the chess tables]"
+  )
+}
+
+test "with habits for the walking, a clerk can earn every outcome and the best reference" {
+  var story = Session.new()
+  lines = """
+    look, n, e, e, e, n, work, s, w, w, w, s, sleep,
+    look, n, e, look, call it start, e, e, n, work, s, w, w, w, s, sleep, call it out,
+    start, take, e, e, give, n, work, s, w, w, w, s, n, e, s, e, w, n, e, w, w, s, sleep,
+    start, take, e, e, give, n, work, s, w, w, w, s, sit, n, e, s, e, look, call it there, w, n, e,
+    talk, call it across, w, w, s, sleep,
+    start, take, e, e, give, n, work, out,
+    n, e, e, look, e, n, work, call it onward, s, w, w, w, e, s, e, e, n, w, w, w, s, sleep,
+    n, e, e, e, n, work, call it in, s, w, w, w, look, e, s, e, e, look, call it round, n, w, w, w,
+    s, sleep,
+    n, e, s, take, n, n, give, s, s, e, e, n, n, work, s, s, w, w, n, w, s, sleep,
+    n, e, s, take, n, n, give, s, s, e, e, n, n, work, s, s, w, w, n, w, s, sleep, call it back,
+    n, e, s, take, n, n, give, s, s, e, e, look, n, n, work, call it up, back,
+    there, take, across, give, onward, out,
+    there, take, across, give, onward, out,
+    there, take, across, give, onward, out,
+    n, take, round, give, up, out,
+    n, take, round, give, up, out,
+    n, take, round, give, up, out,
+    n, e, e, e, n, work, out,
+    in, out,
+    in, out,
+    sleep
+    """
+  expect play(edit story, lines.replace("\n", " ")).contains(
+    "\"One could set a clock by this clerk, and we have.\" On the back, being a clerk, you draw up"
+      + " the account. Minutes saved, 357. Errands run, 12. Things noticed, 31. Still there, for"
+      + " anyone who looks, 8. Gone without trace, 5."
+  )
+}
