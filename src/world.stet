@@ -80,11 +80,23 @@ pub type World {
   pub readonly minutes_saved: Int = 0,
   pub readonly punctual_days: Int = 0,
 }
+  // No errand counts twice in a day.
+  claim every delivery in @deliveries { @deliveries.count_of(delivery) == 1 }
+  claim if @carrying is some(errand) { not @deliveries.has(Delivery { errand, day: @time.day }) }
+
+  // Deliveries are listed in the order that they were made.
+  claim every at, delivery in @deliveries {
+    delivery.day <= @time.day and every earlier in @deliveries[..at] { earlier.day <= delivery.day }
+  }
 
 // Where a habit stopped: `at` is the position of the step that couldn't be taken.
 pub data Stop { at: Size, obstacle: Obstacle }
 
-pub fn World.new() -> World { World { time: morning(1) } }
+pub fn World.new() -> World {
+  claim result.carrying is none and result.deliveries.is_empty()
+
+  World { time: morning(1) }
+}
 
 pub fn World.is_over(self) -> Bool { @time.day > last_day }
 
@@ -243,10 +255,39 @@ pub proof fn habit_only_saves_time(world: World, command: Command) {
 
   claim world.after(command, :by_habit).place == world.after(command).place
   claim world.after(command, :by_habit).has_bun == world.after(command).has_bun
+  claim world.after(command, :by_habit).carrying == world.after(command).carrying
+  claim world.after(command, :by_habit).deliveries == world.after(command).deliveries
   claim if command is :work | :sleep {
     world.after(command, :by_habit).time == world.after(command).time
   } else {
     world.time < world.after(command, :by_habit).time < world.after(command).time
+  }
+}
+
+// The clerk only has an errand by taking it from its sender before noon that same day.
+pub proof fn errands_come_from_their_senders(world: World, command: Command, pace: Pace) {
+  claim if world.after(command, pace).carrying is some(errand) {
+    is_taken_now = command == :pick_up
+      and world.carrying is none
+      and world.place == errand.sender.haunt
+      and errand.first_day <= world.time.day <= errand.last_day
+      and world.time.minute < 12 * 60
+    world.after(command, pace).time.day == world.time.day
+      and (world.carrying == errand or is_taken_now)
+  }
+}
+
+// Giving what's carried to its receiver before noon counts once. Nothing else changes the count.
+pub proof fn only_giving_delivers(world: World, command: Command, pace: Pace) {
+  require not world.is_over()
+
+  claim match world.carrying {
+    some(errand)
+      if command == :give
+        and world.place == errand.receiver.haunt
+        and world.time.minute < 12 * 60 => world.after(command, pace).deliveries
+          == world.deliveries + [Delivery { errand, day: world.time.day }]
+    else => world.after(command, pace).deliveries == world.deliveries
   }
 }
 
