@@ -25,13 +25,23 @@ pub fn Attention.new(take changes: List<Change>) -> Attention {
   Attention { waiting: changes }
 }
 
-fn Attention.knows(self, change: Change) -> Bool {
+pub fn Attention.knows(self, change: Change) -> Bool {
   @waiting.has(change) or @notes.any(note => note.change == change)
 }
 
 // Any of these changes that is new waits with the rest, behind the others at its place. The waiting
 // changes are in the order of their places, which is the order that they are told in.
 pub fn Attention.including(take self, changes: [Change]) -> Attention {
+  claim result.notes == old @notes
+  claim every change: Change {
+    result.knows(change) == ((old self).knows(change) or changes.has(change))
+  }
+
+  claim every change: Change {
+    is_new = changes.has(change) and not (old self).knows(change)
+    result.waiting.has(change) == ((old @waiting).has(change) or is_new)
+  }
+
   for change in changes {
     if @knows(change) { continue }
 
@@ -45,6 +55,7 @@ pub fn Attention.including(take self, changes: [Change]) -> Attention {
 // Pays attention to these places, and returns what's new there.
 pub fn Attention.notice(edit self, places: [Place], now: Time) -> List<Note> {
   claim (old self).reveals(places, now, result, self)
+  claim every change: Change { @knows(change) == (old self).knows(change) }
 
   found = @waiting.filter(change => change.shows(places, now))
   @waiting.retain(change => not change.shows(places, now))

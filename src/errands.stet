@@ -29,6 +29,39 @@ pub fn Errand.outcome(self, deliveries: [Delivery]) -> Change? {
   }
 }
 
+pub spec fn is_in_order(deliveries: [Delivery]) -> Bool {
+  every at, delivery in deliveries {
+    every earlier in deliveries[..at] { earlier.day <= delivery.day }
+  }
+}
+
+pub spec fn Errand.deliveries_before(self, day: Int, deliveries: [Delivery]) -> Int {
+  deliveries.count(delivery => delivery.errand == self and delivery.day < day)
+}
+
+pub proof fn earlier_deliveries_come_first(errand: Errand, day: Int, deliveries: [Delivery]) {
+  require is_in_order(deliveries)
+
+  spec made = deliveries.filter(delivery => delivery.errand == errand)
+  spec earlier = errand.deliveries_before(day, deliveries)
+  claim earlier <= made.size
+  claim every at, delivery in made { (delivery.day < day) == (at < earlier) }
+
+  if deliveries.last() is some(last) {
+    before = deliveries[..deliveries.size - 1]
+    earlier_deliveries_come_first(errand, day, before)
+    prove deliveries == before + [last]
+    prove every delivery in before { delivery.day <= last.day }
+    if last.day < day {
+      count_same(
+        before,
+        delivery => delivery.errand == errand and delivery.day < day,
+        delivery => delivery.errand == errand,
+      )
+    }
+  }
+}
+
 // As in "a letter for Mrs Pell".
 pub fn Errand.description(self) -> Text { "{@thing} for {@receiver.title}" }
 

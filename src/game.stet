@@ -10,10 +10,16 @@ pub type Game {
   pub readonly attention: Attention,
   pub readonly habits: Habits = Habits.new(),
   trail: Trail = Trail.new(),
+  first_changes: ProofOnly<List<Change>>,
 }
   // Every habit, and the run on offer, is something that the clerk really has done twice.
   claim every _, habit in @habits.by_name { occurs_twice(@trail.history(), habit.steps()) }
   claim if @habits.on_offer is some(run) { occurs_twice(@trail.history(), run.steps()) }
+
+  // Besides the changes that the story began with, just the earned outcomes are waiting or noticed.
+  claim every change: Change {
+    @attention.knows(change) == (@first_changes.has(change) or @world.outcomes().has(change))
+  }
 
 // What there is to tell the player, besides what the clerk did.
 pub data News { notes: List<Note>, offer: Run? }
@@ -27,7 +33,7 @@ pub fn Game.new(take changes: List<Change>) -> Game {
   claim result.attention.waiting == changes and result.attention.notes.is_empty()
   claim result.trail.history().is_empty()
 
-  Game { attention: Attention.new(changes) }
+  Game { first_changes: proof_only(changes), attention: Attention.new(changes) }
 }
 
 // No time has passed, the clerk hasn't moved or noticed anything, and no run was interrupted.
@@ -89,7 +95,8 @@ pub fn Game.act(edit self, command: Command) -> News {
 
   from = @world.place
   @world = @world.after(command)
-  @await_outcomes()
+  proof world.outcomes_are_kept(old @world, @world)
+  @attention = @attention.including(@world.outcomes())
   offer = @record([Step { from, command, to: @world.place }])
   News { notes: @look_up(), offer }
 }
@@ -122,7 +129,10 @@ pub fn Game.follow_habit(edit self, name: Str) -> Outing {
   habit = @habits.by_name.get(name) else fail UnknownHabit {}
   steps = habit.steps()
   stop = @world.follow(steps)
-  @await_outcomes()
+  proof world.outcomes_are_kept(old @world, @world)
+
+  // This comes before the clerk looks up, since a habit can earn an outcome and then sleep on it.
+  @attention = @attention.including(@world.outcomes())
   notes: List<Note> = if stop is none { [] } else { @look_up() }
   offer = @record(steps[..stop?.at else steps.size])
   Outing { steps, stop, news: News { notes, offer } }
@@ -189,9 +199,6 @@ pub fn Game.decline_offer(edit self) {
 
   @habits.decline()
 }
-
-// This comes before the clerk looks up, since a habit can earn an outcome and then sleep on it.
-fn Game.await_outcomes(edit self) { @attention = @attention.including(@world.outcomes()) }
 
 fn Game.look_up(edit self) -> List<Note> { @attention.notice([@world.place], @world.time) }
 

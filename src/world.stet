@@ -1,5 +1,7 @@
 // What the clerk can do, and what comes of it.
-import ./calendar { Time, dusk, evening, last_day, morning, noon, office_closes, office_opens }
+import ./calendar {
+  Time, dusk, evening, last_day, morning, noon, office_closes, office_opens, waking,
+}
 import ./drama { Change }
 import ./errands { Delivery, Errand }
 import ./park { Direction, Place, neighbor }
@@ -80,14 +82,15 @@ pub type World {
   pub readonly minutes_saved: Int = 0,
   pub readonly punctual_days: Int = 0,
 }
+  claim @time.minute >= waking
+
   // No errand counts twice in a day.
   claim every delivery in @deliveries { @deliveries.count_of(delivery) == 1 }
   claim if @carrying is some(errand) { not @deliveries.has(Delivery { errand, day: @time.day }) }
 
   // Deliveries are listed in the order that they were made.
-  claim every at, delivery in @deliveries {
-    delivery.day <= @time.day and every earlier in @deliveries[..at] { earlier.day <= delivery.day }
-  }
+  claim errands.is_in_order(@deliveries)
+    and every delivery in @deliveries { delivery.day <= @time.day }
 
 // Where a habit stopped: `at` is the position of the step that couldn't be taken.
 pub data Stop { at: Size, obstacle: Obstacle }
@@ -126,6 +129,10 @@ fn World.errand_here(self) -> Errand? { @open_errands([@place]).first() }
 
 // All that the clerk's errands have earned so far, including any that begins tomorrow.
 pub fn World.outcomes(self) -> List<Change> {
+  claim every change: Change {
+    result.has(change) == any errand: Errand { errand.outcome(@deliveries) == change }
+  }
+
   Errand.all.filter_map(errand => errand.outcome(@deliveries))
 }
 
@@ -214,15 +221,22 @@ pub fn World.obstacle_to(self, step: Step) -> Obstacle? {
 // Takes the steps by habit, as far as the first that's impossible.
 pub fn World.follow(edit self, steps: [Step]) -> Stop? {
   claim (old self).is_followed(steps, result, self)
+  claim @has_deliveries_of(old self)
 
   for at, step in steps {
     invariant self == (old self).after_all(steps[..at])
+    invariant @has_deliveries_of(old self)
 
     if @obstacle_to(step) is some(obstacle) { return Stop { at, obstacle } }
     self = @after(step.command, :by_habit)
   }
 
   none
+}
+
+pub spec fn World.has_deliveries_of(self, before: World) -> Bool {
+  before.deliveries.size <= @deliveries.size
+    and @deliveries[..before.deliveries.size] == before.deliveries
 }
 
 pub spec fn World.after_all(self, steps: [Step]) -> World {
@@ -288,6 +302,36 @@ pub proof fn only_giving_delivers(world: World, command: Command, pace: Pace) {
         and world.time.minute < 12 * 60 => world.after(command, pace).deliveries
           == world.deliveries + [Delivery { errand, day: world.time.day }]
     else => world.after(command, pace).deliveries == world.deliveries
+  }
+}
+
+// An errand's outcome shows at its sender's place, always in the same words, just when three of its
+// deliveries were made before today.
+pub proof fn outcome_follows_third_delivery(world: World, errand: Errand) {
+  spec is_due = errand.deliveries_before(world.time.day, world.deliveries) >= 3
+  claim match errand.outcome(world.deliveries) {
+    none => not is_due
+    some(change) => change.place == errand.sender.haunt
+      and if is_due {
+        change.sight(world.time) == change.scene
+      } else {
+        change.sight(world.time) is none
+      }
+  }
+
+  errands.earlier_deliveries_come_first(errand, world.time.day, world.deliveries)
+}
+
+// Later deliveries never take an outcome away, or change it.
+pub proof fn outcomes_are_kept(before: World, after: World) {
+  require after.has_deliveries_of(before)
+  claim every change in before.outcomes() { after.outcomes().has(change) }
+
+  spec later = after.deliveries[before.deliveries.size..]
+  prove after.deliveries == before.deliveries + later
+  prove every errand: Errand {
+    errand.outcome(before.deliveries) is none
+      or errand.outcome(after.deliveries) == errand.outcome(before.deliveries)
   }
 }
 
