@@ -39,6 +39,7 @@ pub spec fn Errand.deliveries_before(self, day: Int, deliveries: [Delivery]) -> 
   deliveries.count(delivery => delivery.errand == self and delivery.day < day)
 }
 
+// This is why the third delivery in the list is before a given day just when three of them are.
 pub proof fn earlier_deliveries_come_first(errand: Errand, day: Int, deliveries: [Delivery]) {
   require is_in_order(deliveries)
 
@@ -50,8 +51,6 @@ pub proof fn earlier_deliveries_come_first(errand: Errand, day: Int, deliveries:
   if deliveries.last() is some(last) {
     before = deliveries[..deliveries.size - 1]
     earlier_deliveries_come_first(errand, day, before)
-    prove deliveries == before + [last]
-    prove every delivery in before { delivery.day <= last.day }
     if last.day < day {
       count_same(
         before,

@@ -224,8 +224,8 @@ pub fn World.follow(edit self, steps: [Step]) -> Stop? {
   claim @has_deliveries_of(old self)
 
   for at, step in steps {
+    // The world is what the steps so far have made of it.
     invariant self == (old self).after_all(steps[..at])
-    invariant @has_deliveries_of(old self)
 
     if @obstacle_to(step) is some(obstacle) { return Stop { at, obstacle } }
     self = @after(step.command, :by_habit)
@@ -327,8 +327,6 @@ pub proof fn outcomes_are_kept(before: World, after: World) {
   require after.has_deliveries_of(before)
   claim every change in before.outcomes() { after.outcomes().has(change) }
 
-  spec later = after.deliveries[before.deliveries.size..]
-  prove after.deliveries == before.deliveries + later
   prove every errand: Errand {
     errand.outcome(before.deliveries) is none
       or errand.outcome(after.deliveries) == errand.outcome(before.deliveries)
