@@ -34,6 +34,21 @@ expect_text 'There is a saucer behind the water butt'
 } | play
 expect_text 'THE END'
 
+# The same, with every errand that there is.
+{
+  repeat 6 look
+  echo 'call it staring'
+  for day in $(seq 20); do
+    case $day in 3|4|5|6|7) printf '%s\n' n e take e e give w w w s ;; esac
+    case $day in 8|9|10|11|12) printf '%s\n' n e s take n n give s w s ;; esac
+    case $day in 11|12|13|14|15) printf '%s\n' n e s e take w n e give w w s ;; esac
+    case $day in 13|14|15|16) printf '%s\n' n take e s e e give w w n w s ;; esac
+    repeat 220 staring
+    echo sleep
+  done
+} | play
+expect_text 'Errands run, 19.'
+
 # A line of a megabyte.
 { repeat 200000 word | tr '\n' ' '; printf '\nnorth\n'; } | play
 expect_text 'at the lodge]'
