@@ -5,6 +5,9 @@ days. Whatever you do twice is offered as a habit, and habits can be made of hab
 half the time and gets one sentence, so Mr Lyle is pleased, and the eight small dramas of the park's
 regulars go by unseen. Break the habit, and you find what is left of them.
 
+On some mornings a regular has an errand for you, to `take` and then `give` before noon. By hand it
+makes you late, but it can wear into a habit too. Run one three times, and something comes of it.
+
 Build it with `stet build`, and run `tmp/main`. It reads a line at a time, and `help` lists the
 commands. A story is played at one sitting, and isn't saved.
 
@@ -14,7 +17,8 @@ This walks to work and back twice, names the habits, sleepwalks into the eighth 
       n e e e n work 'call it in' s w w w s sleep 'call it out' \
       in out 'call it a day' 'a day' 'a day' 'a day' 'a day' 'a day' 'break a day' | tmp/main
 
-The rules are in src/game.stet and the modules that it imports. src/dramas/ is all spoilers.
+The rules are in src/game.stet and the modules that it imports. src/dramas/ and src/errands.stet are
+all spoilers.
 
 ## What's proved
 These hold for every call that returns. They are about the story's state, from a line that has been
@@ -55,6 +59,16 @@ The park
 - Until the story ends, a clerk who isn't home can always take a step nearer, and one who is home
   after dark can sleep.
 
+Errands
+- The clerk only has an errand by taking it at its sender's place, before noon on one of its days,
+  and never keeps it overnight. It counts just when it's given at its receiver's place before noon.
+- No errand counts twice in a day.
+- Taking and giving do the same by habit as by hand, and all that's said above of habits holds for
+  one with an errand in it.
+- An outcome shows at its sender's place just when its errand was delivered three times before
+  today. Later deliveries don't change it.
+- Every earned outcome is waiting or in the notebook, and nothing else joins the story's changes.
+
 The end
 - The story is over just when you have quit, or the last night has come. The only command that
   brings the last night is sleep at home on day 20.
@@ -62,7 +76,7 @@ The end
   and that the program reads on until the story or the input ends, are only tested.
 
 ## What's checked at run time
-That no two of the story's changes are the same is checked when it begins.
+That no two of the dramas' changes are the same is checked when the story begins.
 
 ## What's only tested
 - That the page tells what the rules found, and that a habit's name or `break` is passed to the right
@@ -71,7 +85,10 @@ That no two of the story's changes are the same is checked when it begins.
   can stop a habit has an example too.
 - That naming a habit shows just the commands that it will do, as `habits` lists them.
 - Which commands are impossible where, what each does, and how many minutes it takes. These are
-  compared with the model on every day and at every place, around 9, 5 and 7 o'clock.
+  compared with the model on every day and at every place, around 9, 12, 5 and 7 o'clock.
+- Who has which errand on which days, that an open one can be taken, and when it's mentioned. The
+  model checks these too, and that an outcome is told last at its place and counted in the account.
+  The errands' twelve passages each have an example.
 - That a morning's habit and an evening's are offered as a day, and that breaking a habit tells of
   the shut footbridge.
 - That `talk` prints the right regular's remark, for the time when the talk begins. This is tried
@@ -79,5 +96,5 @@ That no two of the story's changes are the same is checked when it begins.
 - That a place's description has its regular just when they are there. This is tried at every place
   on every day that it can be reached, on arriving and by `look`.
 - The three references and who says goodbye, on both sides of each edge.
-- Reading commands and names, a habit's single sentence, that one story can see every change, and
-  that the program never panics.
+- Reading commands and names, a habit's single sentence, that one story can see every change and
+  every outcome, and that the program never panics.
