@@ -75,7 +75,7 @@ None.
 - `take` and `give` take 4 minutes each, or 2 by habit, and must begin before 12:00. Any words after
   them are ignored. They join runs like any other step, and by habit their words aren't printed.
 - After dusk's refusal, the first reason that applies is given. For `take`: no errand is open here;
-  the clerk has one already. For `give`: the clerk has none; it's noon or later; it's the wrong place.
+  the clerk has one already. For `give`: the clerk has none; it's noon or later; it's for elsewhere.
 - The clerk carries one errand at a time, besides any bun, and `pockets` lists it. At sleep, one
   that's undelivered silently goes back to its sender, and counts for nothing.
 - An errand's third delivery earns its outcome, a change at the sender's place that lasts from the
