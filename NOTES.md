@@ -1,14 +1,16 @@
 # Notes
 
 ## Open questions
-None.
+- What should `yes` do when its name is already a habit's, as with a second way to the office? The
+  ticket says that the name then follows the new run, but rule 1 keeps it for the old one. So for
+  now `yes` is refused there, and the offer stands. It could make up a name instead, like `office 2`.
 
 ## Rules that must always hold
 1. A habit does exactly the commands that I learned it from, whatever I name or break later.
 2. A habit stops at the first step that has become impossible, and tells me why.
 3. I'm only offered a habit for something that I really have done twice, and every repeat is found
-   or overlaps one that is. Until I answer an offer or am told of another, `call it` and `no` refer
-   to that one.
+   or overlaps one that is. Until I answer an offer or am told of another, `call it`, `yes` and `no`
+   refer to that one.
 4. A habit is quicker than doing the same by hand, and shows me nothing along the way.
 5. A change that I passed over is still there to notice, for as long as its traces remain.
 6. Breaking a habit shows me all that's waiting along its route, and nothing that's off it or
@@ -23,6 +25,9 @@ None.
     habit, and never otherwise.
 13. A habit with an errand in it still does exactly its commands and shows me nothing on the way, or
     stops and says why.
+14. A habit that I take up with `yes` is just the run that was on offer, and I'm shown its name and
+    its commands.
+15. Saying `yes` never moves the clerk or the clock, and shows me nothing of the park.
 
 ## Other rules
 - A run is the same commands from the same place: at least three commands, on at least two lines.
@@ -44,6 +49,10 @@ None.
   again when it's next done.
 - A name is any words that aren't already a command or a habit, so it can't begin with `take` or
   `give`. It's kept and compared in lower case, and `.,;:!?"` are ignored.
+- `yes` or `y`, alone on its line, names the run on offer after the place where that run ends,
+  without "the", and with `again` after it if it began there too. It's a naming like any other.
+- If a habit has that name already, `yes` is refused, says what the name would be, and changes
+  nothing. `call it` with no name asks for one.
 - Naming a habit prints its paragraph just as `habits` lists it, before any hint about `break`.
 - A habit begins only at the place where it was learned. It can be broken anywhere, in no time.
 - To break a habit is to give it up. That shows today's scenes on its route in full, from anywhere,
