@@ -16,6 +16,14 @@ fn outline(run: Run, known: Habits) -> Text {
 
 fn start(run: Run) -> Place { run.steps()[0].from }
 
+// What the clerk calls a run, if the player only says yes to it.
+pub fn name_for(run: Run) -> Text {
+  steps = run.steps()
+  end = steps[steps.size - 1].to
+  name = end.title.trim_prefix("the ")
+  if end == start(run) { "{name} again" } else { name }
+}
+
 pub fn offer(run: Run, known: Habits) -> Text {
   how = if known.by_name.is_empty() {
     "To make a habit of it, give it a name, as in CALL IT THE USUAL. Or say NO."

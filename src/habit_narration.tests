@@ -1,3 +1,5 @@
+import ./request
+
 // Idles at home until dusk, and sleeps.
 fn next_day(world: World) -> World {
   var next = world
@@ -22,4 +24,9 @@ test "after a night or two, a habit's sentence agrees with the clock at every mi
     expect blur("it", [], World.new(), now, 0).ends_with("at home {when}.")
     now = now.after(:look, :by_habit)
   }
+}
+
+test "whatever the clerk calls a run, typing that follows it" {
+  step = Step { from: each(Place.all), command: :look, to: each(Place.all) }
+  expect request.is_free_name(name_for(Run { parts: [[step]] }))
 }

@@ -9,6 +9,7 @@ pub type Request =
   | act(Command)
   | address(Regular, Command)
   | accept(name: Text?)
+  | agree
   | decline
   | follow(name: Text)
   | give_up(name: Text)
@@ -38,10 +39,10 @@ fn parse_words(words: [Str]) -> Request {
     [] => :nothing
     ["talk" | "speak" | "greet", ..] if regulars.called(words[words.size - 1]) is some(regular) =>
       :address(regular, :talk)
-    ["yes" | "y" | "call" | "name"] | ["call" | "name", "it" | "this" | "that"] =>
-      :accept(name: none)
+    ["call" | "name"] | ["call" | "name", "it" | "this" | "that"] => :accept(name: none)
     ["call" | "name", "it" | "this" | "that", ..] => :accept(name: phrase(words[2..]))
     ["call" | "name", ..] => :accept(name: phrase(words[1..]))
+    ["yes" | "y"] => :agree
     ["no"] => :decline
     ["break", _, ..] => :give_up(name: phrase(words[1..]))
     ["habits" | "do" | "break"] => :habits
@@ -91,3 +92,6 @@ expect parse(" ") == :nothing
 expect parse(each("go", "do go", "\"Go\"")) == :follow(name: "go")
 expect parse(each("talk to Mr. Abbot", "greet the keeper")) == :address(:abbot, :talk)
 expect parse(each("Call it \"The  Usual\".", "name the usual")) == :accept(name: "the usual")
+expect parse(each("call", "call it", "name that")) == :accept(name: none)
+expect parse(each("yes", "y", " Y. ", "Yes!")) == :agree
+expect parse("yes please") == :follow(name: "yes please")

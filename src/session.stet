@@ -24,6 +24,7 @@ const help = """
   take, give                 run an errand for someone, before noon
   work, sleep                at the office, and at home
   call it NAME, no           take up the habit on offer, or turn it down
+  yes                        take it up, and name it after where it ends
   NAME, do NAME              follow a habit, in half the time
   break NAME                 give a habit up, and see what it was hiding
   habits                     your habits, and what each is made of
@@ -60,7 +61,7 @@ pub fn Session.answer(edit self, line: Str) -> Text {
     :address(_, _) => identical(@game, old @game)
     :follow(name) => (old @game.habits.by_name).has(name) or identical(@game, old @game)
     :give_up(_) => @game.took_no_step_since(old @game)
-    :accept(_) | :decline => @game.differs_only_in_habits(old @game)
+    :accept(_) | :agree | :decline => @game.differs_only_in_habits(old @game)
     :habits | :pockets | :notebook | :map | :help | :quit | :how_to_quit | :nothing =>
       identical(@game, old @game)
   }
@@ -71,14 +72,15 @@ pub fn Session.answer(edit self, line: Str) -> Text {
   // Only `no` silences a run, and that lasts just until the same run is named.
   claim match request.parse(line) {
     :decline => @game.habits.has_declined_offer(old @game.habits)
-    :accept(_) => @game.habits.still_declines_unnamed(old @game.habits)
+    :accept(_) | :agree => @game.habits.still_declines_unnamed(old @game.habits)
     else => @game.habits.declined == old @game.habits.declined
   }
 
-  // A new habit is the run that was on offer, under the name that was typed.
+  // A new habit is the run that was on offer, under the name that was typed or that `yes` gives it.
   claim every name, habit in @game.habits.by_name {
-    (old @game.habits.by_name).has(name)
-      or (request.parse(line) == :accept(name: name) and old @game.habits.on_offer == habit)
+    is_named = request.parse(line) == :accept(name: name)
+      or (request.parse(line) == :agree and name == habit_narration.name_for(habit))
+    (old @game.habits.by_name).has(name) or (is_named and old @game.habits.on_offer == habit)
   }
 
   // Whatever is typed, a habit keeps its commands until that very habit is broken.
@@ -92,6 +94,7 @@ pub fn Session.answer(edit self, line: Str) -> Text {
     :address(regular, command) if regular.haunt == @game.world.place => @act(command, edit page)
     :address(regular, _) => page.say("{regular.title} is usually {regular.haunt.whereabouts()}.")
     :accept(name) => @accept(name, edit page)
+    :agree => @agree(edit page)
     :decline => @decline(edit page)
     :follow(name) => @follow(name, edit page)
     :give_up(name) => @give_up(name, edit page)
@@ -174,6 +177,23 @@ fn Session.accept(edit self, chosen: Text?, edit page: Page) {
   name = chosen else return page.say("It needs a name: CALL IT, and then whatever you like.")
   if not request.is_free_name(name) { return page.say("\"{name}\" already means something else.") }
 
+  @take_up(name, edit page)
+}
+
+fn Session.agree(edit self, edit page: Page) {
+  run = @game.habits.on_offer else return page.say(habit_narration.naming_problem(:nothing_offered))
+  name = habit_narration.name_for(run)
+
+  // The player didn't type the name, so the usual refusal isn't enough by itself.
+  if @game.habits.by_name.has(name) {
+    problem = habit_narration.naming_problem(:name_taken)
+    return page.say("{problem} (It would be \"{name}\". CALL IT something else.)")
+  }
+
+  @take_up(name, edit page)
+}
+
+fn Session.take_up(edit self, name: Str, edit page: Page) {
   @game.accept_offer(name) catch e { return page.say(habit_narration.naming_problem(e)) }
   page.say("Your feet have it by heart. From now on, you need only say \"{name}\".")
 

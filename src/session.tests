@@ -80,8 +80,9 @@ fn with_an_offer() -> Session {
 
 test "an offer is named once, with a name that means nothing else" {
   var story = with_an_offer()
-  expect play(edit story, "yes").starts_with("It needs a name")
-  expect play(edit story, "call it {each("north", "quit", "call it")}").contains("already means")
+  expect play(edit story, "call it").starts_with("It needs a name")
+  expect play(edit story, "call it {each("north", "quit", "call it", "yes", "y")}")
+    .contains("already means")
   expect play(edit story, "call it In").contains("you need only say \"in\"")
   expect play(edit story, "call it twice").starts_with("Nothing is on offer.")
   expect play(edit story, "{to_bed}, call it in").starts_with("You already have a habit")

@@ -1,0 +1,117 @@
+// Taking up an offer with `yes`.
+import ./playing { play, posting, to_bed, to_work, with_both_crossings }
+import ./session { Session }
+
+// On the evening of day 2, at the office, with the morning's walk on offer.
+const two_mornings = "{to_work}, {to_bed}, {to_work}"
+
+test "help lists yes under call it" {
+  var story = Session.new()
+  expect story.answer("help").contains(
+    "or turn it down\nyes                        take it up, and name it after where it ends\nNAME,"
+  )
+}
+
+test "with nothing on offer, yes says so" {
+  var story = Session.new()
+  expect play(edit story, each("yes", "y"))
+    == "Nothing is on offer. A habit begins as something that you've done twice."
+      + " [Day 1, 8:25 am, at home]"
+}
+
+test "the crossings become office and home, and the two together home again" {
+  var story = Session.new()
+  _ = play(edit story, two_mornings)
+  expect story.answer("yes") == """
+    Your feet have it by heart. From now on, you need only say "office".
+
+    "office", from home: north, east, east, east, north, work.
+
+    (If you ever wonder what you're walking past, BREAK "office".)
+
+    [Day 2, 5:00 pm, at the office]
+    """
+  expect play(edit story, "yes").starts_with("Nothing is on offer.")
+  expect play(edit story, "{to_bed}, Y.")
+    == `Your feet have it by heart. From now on, you need only say "home".`
+      + ` "home", from the office: south, west, west, west, south, sleep.`
+      + " [Day 3, 8:25 am, at home]"
+  expect play(edit story, "office, home")
+    .contains(`before: "office", "home". It begins at home. CALL IT something? [Day 4`)
+
+  day = `"home again", from home: "office", "home". In full: north, east, east, east, north, work,`
+    + " south, west, west, west, south, sleep."
+  expect play(edit story, "yes").contains("you need only say \"home again\". {day} [Day 4")
+  expect play(edit story, "home again").ends_with("the next morning. [Day 5, 8:25 am, at home]")
+  expect play(edit story, "habits").contains(day)
+}
+
+test "a run is named after where it ends, though the clerk had turned off it" {
+  var story = Session.new()
+  answer = play(edit story, "n, e, s, e, look, e, n, w, w, w, s, n, e, s, e, w, yes")
+  expect answer.contains(`"chess tables", from home: north, east, south, east.`)
+  expect answer.ends_with("[Day 1, 9:57 am, at the bandstand]")
+  expect play(edit story, "n, w, s, chess tables")
+    .ends_with("12 minutes later. [Day 1, 10:27 am, at the chess tables]")
+}
+
+test "an offer can be taken up later and elsewhere, and the habit broken" {
+  var story = Session.new()
+  expect play(edit story, "{two_mornings}, s, w, call it").starts_with("It needs a name")
+
+  answer = play(edit story, "yes")
+  expect answer.contains(`"office", from home: north, east, east, east, north, work.`)
+  expect answer.ends_with("[Day 2, 5:12 pm, on the footbridge]")
+  expect play(edit story, "w, w, s, sleep, no, office, break office")
+    .contains("a yard at a time. ON THE FOOTBRIDGE Nurse Okafor")
+}
+
+test "yes takes up an offer that was turned down, and ends the no" {
+  var story = Session.new()
+  expect play(edit story, "{two_mornings}, no, yes").contains(`you need only say "office".`)
+  expect play(edit story, "break office, {to_bed}, call it out, {to_work}")
+    .contains("before: north, east, east, east, north, work.")
+  expect play(edit story, "call it the usual").contains(`"the usual", from home: north, east`)
+}
+
+test "a run that never leaves its place is that place again" {
+  var story = Session.new()
+  expect play(edit story, "n, e, look, talk, sit, look, talk, sit, yes")
+    .contains(`"pond again", from the pond: look, talk, sit.`)
+  expect play(edit story, "pond again").ends_with("[Day 1, 9:42 am, at the pond]")
+  expect play(edit story, "w, pond again")
+    .starts_with(`"pond again" stops at step 1 of 3 (look): it begins at the pond`)
+}
+
+test "yes takes up an errand, beside a habit of another name that ends at the same place" {
+  var story = with_both_crossings()
+  expect play(edit story, "{posting}, out, {posting}, yes")
+    .contains(`"office", from home: north, east, take, east, east, give, north, work.`)
+  expect play(edit story, "out, office").ends_with("done. [Day 5, 5:00 pm, at the office]")
+  expect play(edit story, "pockets").starts_with("You have a latchkey. [")
+}
+
+// On the evening of day 4, "office" is the plain crossing, and the postal round is on offer.
+fn with_office_taken(naming: Str) -> Session {
+  var story = Session.new()
+  _ = play(edit story, "{two_mornings}, {naming}, {to_bed}, yes, {posting}, home, {posting}")
+  story
+}
+
+test "yes never takes the name of a habit that the clerk has, and the offer stands" {
+  var story = with_office_taken(each("yes", "call it Office"))
+  listing = play(edit story, "habits")
+  expect listing.starts_with(`"office", from home: north, east, east, east, north, work.`)
+  expect play(edit story, "yes")
+    == `You already have a habit of that name. (It would be "office". CALL IT something else.)`
+      + " [Day 4, 5:00 pm, at the office]"
+  expect play(edit story, "habits") == listing
+  expect play(edit story, each("call it post", "break office, yes"))
+    .contains("from home: north, east, take, east, east, give, north, work.")
+}
+
+test "a yes that's refused doesn't end a no" {
+  var story = with_office_taken("yes")
+  expect play(edit story, "no, yes").starts_with("You already have a habit")
+  expect not play(edit story, "home, {posting}").contains("before: north, east, take")
+}
