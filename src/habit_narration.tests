@@ -26,7 +26,9 @@ test "after a night or two, a habit's sentence agrees with the clock at every mi
   }
 }
 
-test "whatever the clerk calls a run, typing that follows it" {
-  step = Step { from: each(Place.all), command: :look, to: each(Place.all) }
-  expect request.is_free_name(name_for(Run { parts: [[step]] }))
+test "between any two places, a run is named after its end, in words that aren't a command" {
+  (from, to) = (each(Place.all), each(Place.all))
+  name = name_for(Run { parts: [[Step { from, command: :look, to }]] })
+  expect name == to.name.replace("_", " ") + if from == to { " again" } else { "" }
+  expect request.is_free_name(name)
 }

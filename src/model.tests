@@ -266,9 +266,22 @@ fn Model.follow(edit self, habit: [Move], answer: Str) -> List<Place> {
   []
 }
 
+// The name that this line asks for, if it's a naming. With nothing on offer, `yes` asks for none.
+fn Model.name_asked_for(self, line: Str) -> Text? {
+  if line is not "yes" | "y" { return try line.strip_prefix("call it ") }
+
+  run = try @offer
+  end = run[run.size - 1].to()
+  end.name.replace("_", " ") + if end == run[0].from { " again" } else { "" }
+}
+
 // Returns the places that the clerk paid attention to.
 fn Model.obey(edit self, line: Str, answer: Str) -> List<Place> {
-  if line.strip_prefix("call it ") is some(name) {
+  if line is "yes" | "y" and @offer is none {
+    expect answer.starts_with("Nothing is on offer")
+    []
+  } else if @name_asked_for(line) is some(name) {
+    expect answer.starts_with("You already have") == (@offer is not none and @habits.has(name))
     expect answer.starts_with("Your feet") == (@offer is not none and not @habits.has(name))
     if not @habits.has(name) and @offer.take() is some(run) {
       @habits[name] = run
@@ -338,6 +351,7 @@ fn Model.take_turn(edit self, edit story: Session, line: Str) {
   answer = play(edit story, line)
   moves_before = @moves.size
   seen_before = @things_noticed()
+  asked_for = @name_asked_for(line)
   attended = @obey(line, answer)
   expect story.is_over() == (@clerk.day > 20)
   expect answer.ends_with(if story.is_over() { "THE END" } else { @clerk.status() })
@@ -352,7 +366,8 @@ fn Model.take_turn(edit self, edit story: Session, line: Str) {
 
   @check_done_twice(answer)
   if answer.starts_with("Your feet") {
-    @check_named(line.trim_prefix("call it "), answer, play(edit story, "habits"))
+    name = asked_for else panic("only a naming makes a habit")
+    @check_named(name, answer, play(edit story, "habits"))
   }
 
   due: Text? = if story.is_over() { none } else { @due_offer(copy @moves[moves_before..]) }
@@ -432,6 +447,24 @@ test "a player who often thinks again agrees with the model too" (seed: u64) {
       second_thoughts[rng.below(second_thoughts.size)]
     } else {
       model.next_line(edit rng)
+    }
+
+    model.take_turn(edit story, line)
+  }
+}
+
+// The clerk's names often clash, with each other and with those that the player chooses.
+const agreements: List<Text> = [
+  "yes", "yes", "y", "y", "no", "call it office", "call it home again",
+]
+
+test "a player who mostly says yes agrees with the model too" (seed: u64) {
+  var story = Session.new(), model = Model {}, rng = random.new(seed)
+  while not story.is_over() {
+    line = match rng.below(20) {
+      0..=4 => agreements[rng.below(agreements.size)]
+      5 if rng.choice(model.habits.keys()) is some(name) => "break {name}"
+      else => model.next_line(edit rng)
     }
 
     model.take_turn(edit story, line)
