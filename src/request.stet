@@ -32,6 +32,7 @@ pub fn parse(line: Str) -> Request {
 fn parse_words(words: [Str]) -> Request {
   // The story isn't saved, so leaving it takes a whole word.
   claim (result == :quit) == (words is ["quit"] | ["exit"])
+  claim (result == :agree) == (words is ["yes"] | ["y"])
 
   if parse_command(words) is some(command) { return :act(command) }
 

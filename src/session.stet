@@ -83,6 +83,17 @@ pub fn Session.answer(edit self, line: Str) -> Text {
     (old @game.habits.by_name).has(name) or (is_named and old @game.habits.on_offer == habit)
   }
 
+  // `yes` takes up any offer, even after `no`, unless its name is taken. Then it changes nothing.
+  claim if request.parse(line) == :agree {
+    match old @game.habits.on_offer {
+      some(run) if not (old @game.habits.by_name).has(habit_narration.name_for(run)) =>
+        @game.habits.by_name.get(habit_narration.name_for(run)) == run
+          and @game.habits.on_offer is none
+          and not @game.habits.declined.has(run.steps())
+      else => identical(@game, old @game)
+    }
+  }
+
   // Whatever is typed, a habit keeps its commands until that very habit is broken.
   claim every name, habit in old @game.habits.by_name {
     request.parse(line) == :give_up(name: name) or @game.habits.by_name.get(name) == habit
