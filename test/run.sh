@@ -49,6 +49,19 @@ expect_text 'THE END'
 } | play
 expect_text 'Errands run, 19.'
 
+# The longest story again, saying yes after every line.
+{
+  repeat 6 look
+  echo yes
+  for day in $(seq 20); do
+    repeat 220 'home again\nyes'
+    echo sleep
+  done
+} | play
+expect_text '"home again", from home: look, look, look.'
+expect_text '(It would be "home again".'
+expect_text 'THE END'
+
 # A line of a megabyte.
 { repeat 200000 word | tr '\n' ' '; printf '\nnorth\n'; } | play
 expect_text 'at the lodge]'
