@@ -3,7 +3,8 @@
 ## Open questions
 - What should `yes` do when its name is already a habit's, as with a second way to the office? The
   ticket says that the name then follows the new run, but rule 1 keeps it for the old one. So for
-  now `yes` is refused there, and the offer stands. It could make up a name instead, like `office 2`.
+  now `yes` is refused there, and the offer stands. It could make up a name instead, such as
+  `office 2`.
 
 ## Rules that must always hold
 1. A habit does exactly the commands that I learned it from, whatever I name or break later.

@@ -5,6 +5,9 @@ days. Whatever you do twice is offered as a habit, and habits can be made of hab
 half the time and gets one sentence, so Mr Lyle is pleased, and the eight small dramas of the park's
 regulars go by unseen. Break the habit, and you find what is left of them.
 
+Name a habit with `call it`, or just say `yes`, and the clerk names it after where it ends:
+`office`, `home`, `home again`. If you have a habit of that name already, you're asked for another.
+
 On some mornings a regular has an errand for you, to `take` and then `give` before noon. By hand it
 makes you late, but it can wear into a habit too. Run one three times, and something comes of it.
 
@@ -40,10 +43,13 @@ Offers
 Habits
 - Naming a habit stores exactly the run on offer. Whatever is typed, it stays the same until that
   very habit is broken.
+- `yes` stores exactly the run on offer, even one that was turned down, and ends that `no`. If
+  nothing is on offer, or a habit has the name already, it changes nothing. Which name it chooses is
+  only tested.
 - Following a habit takes all of its steps in order, or else just those before the first impossible
   one, and gives that step's obstacle.
 - A step by habit is quicker than by hand, apart from work and sleep, which end at the same hour.
-- Naming a habit, turning one down, asking to follow or break one that doesn't exist, and `help`,
+- Naming a habit, `yes`, `no`, asking to follow or break a habit that doesn't exist, and `help`,
   `map` and the like leave the clock, the clerk, the waiting changes and the growing run alone.
   Breaking a habit takes no time, and doesn't move the clerk.
 
@@ -83,7 +89,10 @@ That no two of the dramas' changes are the same is checked when the story begins
   rule. In random playthroughs, a plain model works out for itself the time, each offer, where a
   habit stops and the words for why, what's noticed, the notebook and the ending. Each reason that
   can stop a habit has an example too.
-- That naming a habit shows just the commands that it will do, as `habits` lists them.
+- That naming a habit shows just the commands that it will do, as `habits` lists them, and nothing
+  of the park. The model checks this of `yes` too.
+- The name that `yes` chooses, and that it isn't a command. This is tried from every place to every
+  place, and the model works it out for itself.
 - Which commands are impossible where, what each does, and how many minutes it takes. These are
   compared with the model on every day and at every place, around 9, 12, 5 and 7 o'clock.
 - Who has which errand on which days, that an open one can be taken, and when it's mentioned. The
