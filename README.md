@@ -24,44 +24,50 @@ The rules are in src/game.stet and the modules that it imports. src/dramas/ and 
 all spoilers.
 
 ## What's proved
-These hold for every call that returns. They are about the story's state, from a line that has been
-read as a request, and stop short of the words that are printed.
+These are rules about what the story keeps track of: the clerk, the clock, habits, offers and the
+notebook. They share some gaps, which are only tested:
+- reading your line, and printing the answer, including an offer's announcement
+- that typing a habit's name, or `break`, calls on the right rule below
+- which commands are impossible where, and how long each takes
+- that the program never crashes.
 
 Offers
-- The record of steps has just the commands that were carried out, by hand or by habit, in order.
-- Every habit, and the run on offer, is in that record twice, without overlapping. A new offer has
-  at least three commands on two lines, and ends with the latest line's steps or just before them.
-- Every repeat is found, or else overlaps one that is: a run that takes in its first line is reported
-  on the way, or all of it is in the run that's growing. So of two that overlap, the later may never
-  be offered. This leaves out repeats that go past work or sleep in a way that NOTES.md rules out.
-- A run that's long enough is reported when the clerk turns off it, at work or sleep, or when it has
-  been done twice in a row. It goes on offer, and is passed on to be announced, unless it's a habit
-  already or `no` turned it down.
+- Every habit, and the run on offer, is something that you did twice, by hand or by habit, without
+  the two times overlapping.
+- If you repeat at least three commands on at least two lines, that run is found, or else one that
+  overlaps it is. So of two that overlap, the later may never be offered. This covers a run that
+  goes on past work or sleep only where NOTES.md allows one, as for a whole day.
+- A run that's found is never shorter than that. It's found as soon as it ends: when you do
+  something else, at work or sleep, or when you've done it twice in a row.
+- It's then offered, unless it's a habit already or you said `no` to it. After `no` it goes back on
+  offer unannounced, unless another offer awaits your answer.
 - `no` turns down just the run on offer, and that lasts until that very run is named, and no longer.
 - No command or habit changes an offer that awaits your answer without announcing the new one.
 
 Habits
-- Naming a habit stores exactly the run on offer. Whatever is typed, it stays the same until that
-  very habit is broken.
-- `yes` stores exactly the run on offer, even one that was turned down, and ends that `no`. If
-  nothing is on offer, or a habit has the name already, it changes nothing. Which name it chooses is
-  only tested.
-- Following a habit takes all of its steps in order, or else just those before the first impossible
-  one, and gives that step's obstacle.
+- A new habit is exactly the run that was on offer. Whatever you type, it stays the same until you
+  break that very habit. That `call it` accepts every name that's free is only tested.
+- `yes` takes up the run on offer, even one that you turned down, and ends that `no`. If nothing is
+  on offer, or a habit has the name already, it changes nothing. Which name it chooses is only
+  tested.
+- Following a habit takes all of its steps in order, or else stops at the first impossible one, with
+  the reason for that step.
 - A step by habit is quicker than by hand, apart from work and sleep, which end at the same hour.
-- Naming a habit, `yes`, `no`, asking to follow or break a habit that doesn't exist, and `help`,
-  `map` and the like leave the clock, the clerk, the waiting changes and the growing run alone.
-  Breaking a habit takes no time, and doesn't move the clerk.
+- Naming a habit, `yes`, `no`, asking for a habit that doesn't exist, and `help`, `map` and the like
+  take no time, don't move the clerk, notice nothing and don't interrupt a run.
+- Breaking a habit takes no time, and doesn't move the clerk.
 
 The park
-- A habit that finishes notices nothing, and leaves every change waiting. A habit that's stopped,
-  or a command by hand, notices just what shows where the clerk then stands.
-- A change shows for the rest of its day, and then for as long as its trace lasts.
-- A drama's remark for a given time is that of its last change to have begun, or else small talk,
-  and never that of a change that's still to come.
+- A change shows for the rest of its day, and then for as long as its trace lasts. It's waiting
+  until you notice it.
+- A habit that finishes notices nothing, and leaves every change waiting. A habit that's stopped, or
+  a step taken by hand, notices just the waiting changes that show where the clerk then stands.
 - Breaking a habit reveals every waiting change that shows along its route, and none from elsewhere
   or from the future.
-- Whatever is noticed is added to the notebook, and no change is noticed twice.
+- Whatever is noticed is added to the notebook, and no change is in it twice.
+- A regular's remark is about the latest change in their drama, or else is small talk, and is never
+  about a change that's still to come. That `talk` asks for the right person and time is only
+  tested.
 - Until the story ends, a clerk who isn't home can always take a step nearer, and one who is home
   after dark can sleep.
 
@@ -69,17 +75,16 @@ Errands
 - The clerk only has an errand by taking it at its sender's place, before noon on one of its days,
   and never keeps it overnight. It counts just when it's given at its receiver's place before noon.
 - No errand counts twice in a day.
-- Taking and giving do the same by habit as by hand, and all that's said above of habits holds for
-  one with an errand in it.
-- An outcome shows at its sender's place just when its errand was delivered three times before
-  today. Later deliveries don't change it.
+- Apart from being quicker, taking and giving do the same by habit as by hand. All that's said above
+  of habits holds for one with an errand in it.
+- An errand's outcome shows at its sender's place from the morning after its third delivery, and
+  never before. Later deliveries don't change it.
 - Every earned outcome is waiting or in the notebook, and nothing else joins the story's changes.
 
 The end
-- The story is over just when you have quit, or the last night has come. The only command that
-  brings the last night is sleep at home on day 20.
-- Of a line's words, only `quit` or `exit`, by itself, asks to quit. Splitting the line into words,
-  and that the program reads on until the story or the input ends, are only tested.
+- The story is over just when you have quit, or have slept at home on day 20, by hand or in a habit.
+- Of a line's words, only `quit` or `exit`, by itself, asks to quit. That the program reads on until
+  the story or the input ends is only tested.
 
 ## What's checked at run time
 That no two of the dramas' changes are the same is checked when the story begins.
