@@ -31,3 +31,10 @@ pub fn with_a_postal_round() -> Session {
   _ = play(edit story, "{posting}, out, {posting}, call it post, out")
   story
 }
+
+// On the morning of day 4, at home, with the habits "office", "home" and "home again".
+pub fn with_a_usual_day() -> Session {
+  var story = Session.new()
+  _ = play(edit story, "{to_work}, {to_bed}, {to_work}, yes, {to_bed}, yes, office, home, yes")
+  story
+}
