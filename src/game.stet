@@ -16,6 +16,10 @@ pub type Game {
   claim every _, habit in @habits.by_name { occurs_twice(@trail.history(), habit.steps()) }
   claim if @habits.on_offer is some(run) { occurs_twice(@trail.history(), run.steps()) }
 
+  // None of them joins part of one day to another across a night.
+  claim every _, habit in @habits.by_name { habit.keeps_days_whole() }
+  claim if @habits.on_offer is some(run) { run.keeps_days_whole() }
+
   // Besides the changes that the story began with, just the earned outcomes are waiting or noticed.
   claim every change: Change {
     @attention.knows(change) == (@first_changes.has(change) or @world.outcomes().has(change))

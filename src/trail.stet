@@ -30,6 +30,7 @@ fn Run.is_worth_offering(self) -> Bool { @parts.size >= 2 and @steps().size >= f
 pub type Trail { earlier: List<Step> = [], run: Run = Run {} }
   claim occurs(@earlier, @run.steps())
   claim every part in @run.parts { part.size > 0 }
+  claim @run.keeps_days_whole()
 
 // Everything that the clerk has done.
 pub spec fn Trail.history(self) -> [Step] { @earlier + @run.parts.flat_map(part => part) }
@@ -63,7 +64,7 @@ pub fn Trail.record(edit self, part: [Step]) -> Run? {
   claim @history() == (old self).history() + part
   claim if result is some(run) { occurs_twice(@history(), run.steps()) }
   claim if result is some(run) { run.has_just_ended((old self).history(), part) }
-  claim if result is some(run) { run.is_long_enough() }
+  claim if result is some(run) { run.is_long_enough() and run.keeps_days_whole() }
 
   // A run that's long enough is never dropped. It grows if it can, and otherwise it's reported.
   claim if (old @run).is_long_enough() and part.size > 0 {

@@ -8,6 +8,22 @@ spec fn ends_in_work_or_sleep(steps: [Step]) -> Bool {
   steps.size > 0 and steps[steps.size - 1].command is :work | :sleep
 }
 
+spec fn ends_in_sleep(steps: [Step]) -> Bool {
+  steps.size > 0 and steps[steps.size - 1].command == :sleep
+}
+
+spec fn begins_a_working_day(steps: [Step]) -> Bool {
+  steps.size > 0 and steps[0].from == :home and any work in 0..steps.size {
+    steps[work].command == :work and every at in 0..work { steps[at].command != :sleep }
+  }
+}
+
+// If it goes on past a line that ends in sleep, it's made of whole days.
+pub spec fn Run.keeps_days_whole(self) -> Bool {
+  has_night_between_lines = any at in 0..@parts.size - 1 { ends_in_sleep(@parts[at]) }
+  not has_night_between_lines or (begins_a_working_day(@steps()) and ends_in_sleep(@steps()))
+}
+
 spec fn leaves_home_before_sleep(steps: [Step]) -> Bool {
   steps.size > 0 and steps[0].from == :home and any out in 0..steps.size {
     steps[out].to != :home and every at in 0..=out { steps[at].command != :sleep }
