@@ -471,6 +471,38 @@ test "a player who mostly says yes agrees with the model too" (seed: u64) {
   }
 }
 
+// This teaches both crossings, a whole day and a stroll before bed.
+const apprenticeship = """
+  north, east, east, east, north, work, south, west, west, west, south, sit, north, south, sleep,
+  north, east, east, east, north, work, call it in, south, west, west, west, south, look,
+  call it back, north, south, sleep, call it stroll,
+  do in, do back, sleep, do in, do back, sleep, call it out, do in, do out, call it day
+  """
+
+test "a player whose habits run into the night agrees with the model too" (seed: u64) {
+  var story = Session.new(), model = Model {}, rng = random.new(seed)
+  for line in apprenticeship.split(',') { model.take_turn(edit story, line.trim()) }
+  expect model.habits.keys() == ["in", "back", "stroll", "out", "day"]
+
+  while not story.is_over() {
+    is_evening = model.clerk.minute >= 17 * 60
+    fitting = model.habits.keys().filter(name => {
+      moves = model.habits[name]
+      moves[0].from == model.clerk.place and moves.any(move => move.command == "work") != is_evening
+    })
+
+    line = if model.unanswered is not none and rng.below(2) == 0 {
+      "call it {names[rng.below(names.size)]}"
+    } else if rng.below(8) > 0 and rng.choice(fitting) is some(habit) {
+      "do {habit}"
+    } else {
+      model.next_line(edit rng)
+    }
+
+    model.take_turn(edit story, line)
+  }
+}
+
 // The first step of a shortest way.
 fn way_toward(clerk: Clerk, goal: Place) -> Text {
   var reached: List<Place> = [goal]

@@ -8,16 +8,24 @@ pub data Diary { lines: List<List<Move>> = [], first_free: Int = 0 }
 
 pub fn joined(lines: [List<Move>]) -> List<Move> { lines.flat_map(line => line) }
 
+fn ends_in(moves: [Move], command: Str) -> Bool { moves[moves.size - 1].command == command }
+
 fn ends_in_work_or_sleep(moves: [Move]) -> Bool {
-  moves[moves.size - 1].command is "work" | "sleep"
+  ends_in(moves, "work") or ends_in(moves, "sleep")
 }
 
 fn Diary.is_repeat(self, start: Int, end: Int) -> Bool {
   run = @lines[start..end]
   first_move = joined(run).first_where(move => move.command is not "look" | "sit")
   leaves_home = run[0][0].from == :home and first_move == Move { from: :home, command: "north" }
+  work_or_sleep = joined(run).first_where(move => move.command is "work" | "sleep")
+  works_first = run[0][0].from == :home and work_or_sleep?.command == "work"
   for at in 1..run.size {
-    if ends_in_work_or_sleep(run[at - 1]) and not (leaves_home and ends_in_work_or_sleep(run[at])) {
+    if ends_in(run[at - 1], "work") and not (leaves_home and ends_in_work_or_sleep(run[at])) {
+      return false
+    }
+
+    if ends_in(run[at - 1], "sleep") and not (works_first and ends_in(run[at], "sleep")) {
       return false
     }
   }
