@@ -29,6 +29,7 @@
 14. A habit that I take up with `yes` is just the run that was on offer, and I'm shown its name and
     its commands.
 15. Saying `yes` never moves the clerk or the clock, and shows me nothing of the park.
+16. A run that goes on past a line ending in sleep is made of whole days.
 
 ## Other rules
 - A run is the same commands from the same place: at least three commands, on at least two lines.
@@ -37,11 +38,12 @@
 - A repeated run is offered when it ends: at work or sleep, when it has been done twice in a row, or
   when the clerk does something else. Its shorter stretches, and runs that overlap it, aren't
   offered beside it.
-- A whole day is offered only once both crossings are habits, and never an evening with the next
-  morning, or two days at home.
-- A run only goes on past a line that ends in work or sleep if it began at home and went out
-  before any sleep, and the next line ends in work or sleep too. Work or sleep in the middle of a
-  habit doesn't end a run.
+- A whole day is offered only once both crossings are habits.
+- A run only goes on past a line that ends in work if it began at home and went out before any
+  sleep, and the next line ends in work or sleep too.
+- A run only goes on past a line that ends in sleep if it began at home and had work before its
+  first sleep, and the next line ends in sleep too.
+- Work or sleep in the middle of a habit doesn't end a run.
 - One offer stands at a time, until it's named or the next replaces it. `habits` shows which.
 - After `no`, a run isn't announced, but can still be named while it stands. When it's next done it
   goes back on offer silently, unless another offer awaits an answer.

@@ -41,6 +41,8 @@ Offers
   something else, at work or sleep, or when you've done it twice in a row.
 - It's then offered, unless it's a habit already or you said `no` to it. After `no` it goes back on
   offer unannounced, unless another offer awaits your answer.
+- If a habit, or the run on offer, goes on past a line that ends in sleep, it's made of whole days:
+  it begins at home, has work before its first sleep, and ends in sleep.
 - `no` turns down just the run on offer, and that lasts until that very run is named, and no longer.
 - No command or habit changes an offer that awaits your answer without announcing the new one.
 

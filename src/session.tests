@@ -251,8 +251,14 @@ test "a habit of habits expands to all of their commands" {
 
 test "a habit that ends after the next day's work doesn't say that it's morning" {
   var story = with_habits()
-  expect play(edit story, "day, in, call it long day, out, long day")
-    .ends_with("at the office the next evening. [Day 7, 5:00 pm, at the office]")
+  detour = "s, e, e, n, n, work"
+  _ = play(edit story, "day, day, call it two days, n, e, {detour}, out")
+
+  // The fallen tree stops this on its second morning, so its sleep is in the middle of a line.
+  _ = play(edit story, "two days, {detour}, call it long day, s, s, w, w, n, w, s, sleep")
+  stay_in(edit story, 2)
+  expect play(edit story, "long day")
+    .ends_with("at the office the next evening. [Day 12, 5:00 pm, at the office]")
 }
 
 test "a habit stops at the fallen tree, says why, and the clerk looks up" {

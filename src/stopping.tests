@@ -1,6 +1,6 @@
 // Each reason that can stop a habit, in the words that the player reads. The fallen tree and the
 // wrong starting place are in session.tests.
-import ./playing { play, stay_in, with_a_postal_round, with_both_crossings }
+import ./playing { play, stay_in, to_bed, to_work, with_a_postal_round, with_both_crossings }
 import ./session { Session }
 
 // Goes round a lap twice, and names it.
@@ -95,19 +95,20 @@ test "on the last day, a habit finds the office gone" {
       + " [Day 20, 8:40 am, at the office]"
 }
 
-test "a habit of two idle days stops at the end of the story" {
+test "a habit of a working day and two idle ones stops at the end of the story" {
   var story = Session.new()
   learn(edit story, "nap", "sit, sit, sit")
   _ = play(edit story, "look, nap, nap, n, s, call it hour")
   _ = play(edit story, "hour, ".repeat(6) + "sleep")
   learn(edit story, "idle", "n, s, " + "hour, ".repeat(9) + "sleep")
-  _ = play(edit story, "idle, idle, call it weekend")
-  expect play(edit story, "weekend")
-    .ends_with("at home 2 mornings later. [Day 8, 8:25 am, at home]")
+  _ = play(edit story, "{to_work}, {to_bed}, {to_work}, call it in, {to_bed}, call it out")
+  _ = play(edit story, "in, out, call it day, day, idle, idle, idle")
+  expect play(edit story, "day, idle, call it short week, short week")
+    .ends_with("at home 2 mornings later. [Day 15, 8:25 am, at home]")
 
-  answer = play(edit story, "weekend, ".repeat(6) + "weekend")
+  answer = play(edit story, "idle, call it week, week, week")
   expect answer.contains(
-    "stops at step 58 of 114 (north): there are no more mornings on this side of the river."
+    "stops at step 70 of 126 (north): there are no more mornings on this side of the river."
   )
   expect story.is_over() and answer.ends_with("THE END")
 }

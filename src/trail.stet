@@ -102,13 +102,15 @@ pub fn Trail.record(edit self, part: [Step]) -> Run? {
 
 fn Trail.is_continued_by(self, part: [Step]) -> Bool {
   steps = @run.steps()
-
-  // Only whole crossings join up, from a morning on, so that an evening can be a habit by itself.
-  if ends_a_crossing(steps) and not (sets_out_from_home(steps) and ends_a_crossing(part)) {
-    return false
+  can_join = match steps.last()?.command {
+    // Only whole crossings join up, from a morning on, so that an evening can be a habit by itself.
+    some(:work) => sets_out_from_home(steps) and ends_a_crossing(part)
+    // Only whole days join up, so that the next morning is left to begin a day of its own.
+    some(:sleep) => goes_from_home_to_work(steps) and part.last()?.command == :sleep
+    else => true
   }
 
-  contains(@earlier, steps + part)
+  can_join and contains(@earlier, steps + part)
 }
 
 // A run pauses at the end of a crossing, or when it has been done twice in a row.
@@ -158,6 +160,17 @@ fn sets_out_from_home(steps: [Step]) -> Bool {
   for step in steps {
     if step.command == :sleep { return false }
     if step.to != :home { return steps[0].from == :home }
+  }
+
+  false
+}
+
+fn goes_from_home_to_work(steps: [Step]) -> Bool {
+  claim result == begins_a_working_day(steps)
+
+  for step in steps {
+    if step.command == :sleep { return false }
+    if step.command == :work { return steps[0].from == :home }
   }
 
   false

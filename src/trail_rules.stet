@@ -21,7 +21,8 @@ spec fn begins_a_working_day(steps: [Step]) -> Bool {
 // If it goes on past a line that ends in sleep, it's made of whole days.
 pub spec fn Run.keeps_days_whole(self) -> Bool {
   has_night_between_lines = any at in 0..@parts.size - 1 { ends_in_sleep(@parts[at]) }
-  not has_night_between_lines or (begins_a_working_day(@steps()) and ends_in_sleep(@steps()))
+  steps = joined(@parts)
+  not has_night_between_lines or (begins_a_working_day(steps) and ends_in_sleep(steps))
 }
 
 spec fn leaves_home_before_sleep(steps: [Step]) -> Bool {
@@ -32,6 +33,8 @@ spec fn leaves_home_before_sleep(steps: [Step]) -> Bool {
 
 // Whether a run may go on from these steps to the next line's.
 spec fn may_join(steps: [Step], next: [Step]) -> Bool {
+  if ends_in_sleep(steps) { return begins_a_working_day(steps) and ends_in_sleep(next) }
+
   not ends_in_work_or_sleep(steps)
     or (leaves_home_before_sleep(steps) and ends_in_work_or_sleep(next))
 }

@@ -26,6 +26,17 @@ test "an evening stroll isn't offered with the next morning" {
   expect play(edit story, "habits").contains("done this before: south, west, west, west, south.")
 }
 
+test "a day without work isn't offered with the day after it" {
+  var story = with_a_usual_day()
+  _ = play(edit story, "sit, ".repeat(6) + "call it nap, " + "nap, ".repeat(14) + "sleep")
+  idle = "n, s, " + "nap, ".repeat(17) + "sleep"
+  expect play(edit story, "{idle}, {idle}, call it idle").contains(`need only say "idle"`)
+  for line in ["idle", "idle", "idle", "idle", "home again", "idle", "home again"] {
+    answer = play(edit story, line)
+    expect answer.contains("the next morning.") and not answer.contains("done this before")
+  }
+}
+
 test "two working days join, but a day and a half doesn't" {
   var story = with_a_usual_day()
   expect play(edit story, "home again, home again, call it two days")
