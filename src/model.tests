@@ -121,9 +121,32 @@ fn Model.check_mentions(self, answer: Str, places: [Place]) {
     or answer.ends_with("{mentions} {@clerk.status()}")
 }
 
+const warning =
+  "(It's the last day, and there is no office to go to. When you next SLEEP, by hand or"
+    + " by habit, the story ends.)"
+
+// The line that comes to day 20 says so, and no other does. A habit's warning comes after all else
+// but an offer or the status line.
+fn Model.check_last_day(self, answer: Str, is_new_day: Bool, is_habit: Bool) {
+  is_due = is_new_day and @clerk.day == 20
+  expect answer.count("The day is yours, until you SLEEP.") == Int(is_due and not is_habit)
+  expect answer.count(warning) == Int(is_due and is_habit)
+  rest = answer.cut_text("{warning} ").1 else return
+  expect @is_just_offer_and_status(rest)
+}
+
+fn Model.is_just_offer_and_status(self, text: Str) -> Bool {
+  status = @clerk.status()
+  text == status
+    or (text.starts_with("* You have done this before: ")
+      and text.count(".") == 2
+      and text.ends_with(". CALL IT something? {status}"))
+}
+
 // The notebook has each change that was noticed, once, in the words that it was first told in.
 fn Model.check_notebook(self, answer: Str) {
   @check_mentions(answer, [])
+  expect not answer.contains(warning)
   for id, chore in chores {
     expect times_told(answer, chore.outcome) == Int(@outcomes_seen.has(id))
   }
@@ -260,9 +283,16 @@ fn Model.follow(edit self, habit: [Move], answer: Str) -> List<Place> {
     @clerk.perform(move.command, is_habit: true)
   }
 
-  narration = answer.cut('*').0.cut_text("It's the day of the move").0
-  expect narration.starts_with("You go through") and narration.count(".") == 1
-  expect narration.contains(@arrival(start, habit))
+  // Besides its one sentence, there's only the warning, an offer, and the status or the ending.
+  (sentence, some(after)) = answer.cut_text(". ") else panic("something follows the sentence")
+  expect sentence.starts_with("You go through") and sentence.count(".") == 0
+  expect "{sentence}.".ends_with(@arrival(start, habit))
+  if @clerk.day > 20 {
+    expect after.starts_with("It's the day of the move")
+  } else {
+    expect @is_just_offer_and_status(after.trim_prefix("{warning} "))
+  }
+
   []
 }
 
@@ -349,6 +379,7 @@ fn Model.take_turn(edit self, edit story: Session, line: Str) {
   if line == "sleep" { @check_notebook(play(edit story, "notebook")) }
 
   answer = play(edit story, line)
+  day_before = @clerk.day
   moves_before = @moves.size
   seen_before = @things_noticed()
   asked_for = @name_asked_for(line)
@@ -356,6 +387,7 @@ fn Model.take_turn(edit self, edit story: Session, line: Str) {
   expect story.is_over() == (@clerk.day > 20)
   expect answer.ends_with(if story.is_over() { "THE END" } else { @clerk.status() })
   @check_sights(answer, attended, is_look: line == "look" and not attended.is_empty())
+  @check_last_day(answer, is_new_day: @clerk.day > day_before, is_habit: line.starts_with("do "))
   is_heedful = line is "north" | "south" | "east" | "west" | "look"
     or line.starts_with("do ")
     or line.starts_with("break ")

@@ -32,6 +32,11 @@ const help = """
   map, pockets, help, quit   these take no time
   """
 
+const last_day_warning = """
+  (It's the last day, and there is no office to go to. When you next SLEEP, by hand or by habit, the
+  story ends.)
+  """
+
 pub type Session {
   game: Game,
   visited: List<Place> = [:home],
@@ -68,6 +73,11 @@ pub fn Session.answer(edit self, line: Str) -> Text {
 
   // Unless the player asks to leave, only the calendar can end the story.
   claim @is_over() == (old @has_quit or request.parse(line) == :quit or @game.world.is_over())
+
+  // Nobody comes to the last day unwarned, except by going to bed by hand, which has its own words.
+  claim if old @game.world.time.day < 20 and @game.world.time.day == 20 {
+    request.parse(line) == :act(:sleep) or Page.say(_, last_day_warning) called
+  }
 
   // Only `no` silences a run, and that lasts just until the same run is named.
   claim match request.parse(line) {
