@@ -30,6 +30,9 @@
     its commands.
 15. Saying `yes` never moves the clerk or the clock, and shows me nothing of the park.
 16. A run that goes on past a line ending in sleep is made of whole days.
+17. I'm never left on day 20 without being told.
+18. A habit that finishes prints its one sentence, and besides that only the last day's warning, an
+    offer, and the status line or the ending.
 
 ## Other rules
 - A run is the same commands from the same place: at least three commands, on at least two lines.
@@ -68,7 +71,10 @@
 - The clerk can't sleep before 5, and from 7 can only walk home and sleep.
 - The footbridge is shut on days 8 to 10, and some regulars are away on some days. While it's shut,
   breaking any habit that goes there says so, but that isn't kept in the notebook.
-- On day 20 there's no work, and sleep at any hour ends the story.
+- On day 20 there's no work, and sleep at any hour ends the story, without asking first.
+- A habit that takes the clerk from an earlier day into day 20 warns of that, whether it finishes or
+  is stopped, unless the story is over. The warning comes after all else but an offer or the status
+  line, and never enters the notebook. Sleeping by hand tells of the day in its own words.
 - A change is noticed once, and kept in the notebook. A `look` that finds nothing new repeats the
   latest change of the drama there, if it still shows.
 - A regular says goodbye to a clerk who noticed most of their drama, including its last change.

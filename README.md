@@ -85,6 +85,8 @@ Errands
 
 The end
 - The story is over just when you have quit, or have slept at home on day 20, by hand or in a habit.
+- Any line that brings you into day 20 adds a warning to its answer, unless that line is `sleep`.
+  That `sleep` tells of the day in its own words is only tested.
 - Of a line's words, only `quit` or `exit`, by itself, asks to quit. That the program reads on until
   the story or the input ends is only tested.
 
@@ -111,6 +113,9 @@ That no two of the dramas' changes are the same is checked when the story begins
   for every regular, all through every day that they can be met.
 - That a place's description has its regular just when they are there. This is tried at every place
   on every day that it can be reached, on arriving and by `look`.
+- That the last day's warning is given only on coming to that day by habit, and where it stands.
+  That a finished habit prints nothing else but its sentence, an offer, and the status line or the
+  ending. The model checks these too.
 - The three references and who says goodbye, on both sides of each edge.
 - Reading commands and names, a habit's single sentence, that one story can see every change and
   every outcome, and that the program never panics.

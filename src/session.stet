@@ -1,13 +1,15 @@
 // Answers each line that the player types.
-import ./calendar
+import ./attention { Note }
+import ./calendar { last_day }
 import ./dramas
 import ./ending
-import ./game { Game, News, Outing }
+import ./game { Game, Outing }
 import ./habit_narration
 import ./narration
 import ./page { Page }
 import ./park { Place }
 import ./request
+import ./trail { Run }
 import ./world { Command }
 
 const introduction = """
@@ -159,7 +161,8 @@ fn Session.act(edit self, command: Command, edit page: Page) {
     page.say(sight)
   }
 
-  @tell(news, mentions_errands: command is :go(_) | :look, page: edit page)
+  @tell(news.notes, mentions_errands: command is :go(_) | :look, page: edit page)
+  @announce(news.offer, edit page)
 }
 
 fn Session.follow(edit self, name: Str, edit page: Page) {
@@ -175,15 +178,18 @@ fn Session.follow(edit self, name: Str, edit page: Page) {
   }
 
   if stop is some(short) { page.say(habit_narration.interruption(name, steps, short)) }
-  @tell(news, mentions_errands: stop is not none, page: edit page)
+  @tell(news.notes, mentions_errands: stop is not none, page: edit page)
+  if before.time.day < last_day and @game.world.time.day == last_day { page.say(last_day_warning) }
+  @announce(news.offer, edit page)
 }
 
-fn Session.tell(self, news: News, mentions_errands: Bool, edit page: Page) {
-  for note in news.notes { page.say(note.text()) }
+fn Session.tell(self, notes: [Note], mentions_errands: Bool, edit page: Page) {
+  for note in notes { page.say(note.text()) }
   if mentions_errands { @mention_errands([@game.world.place], edit page) }
-  if news.offer is some(run) and not @is_over() {
-    page.say(habit_narration.offer(run, @game.habits))
-  }
+}
+
+fn Session.announce(self, offer: Run?, edit page: Page) {
+  if offer is some(run) and not @is_over() { page.say(habit_narration.offer(run, @game.habits)) }
 }
 
 fn Session.mention_errands(self, places: [Place], edit page: Page) {
