@@ -47,6 +47,23 @@ test "talking to someone who is elsewhere doesn't talk to whoever is here" {
   expect play(edit story, "talk to the keeper").ends_with("[Day 1, 8:35 am, at the lodge]")
 }
 
+test "talk is addressed to the first regular that it names, whatever follows" {
+  var story = Session.new()
+  remark =
+    `"She's my dad's ship," says Wilf. "When a letter comes, I move her on to where it's from."`
+  expect play(edit story, "n, e, talk to Wilf about Mrs Pell")
+    == "{remark} [Day 1, 8:41 am, at the pond]"
+  expect play(edit story, "talk to Mrs Pell about Wilf")
+    == "Mrs Pell is usually at the kiosk. [Day 1, 8:41 am, at the pond]"
+  expect play(edit story, "speak to the boy about his boat")
+    == "{remark} [Day 1, 8:45 am, at the pond]"
+  expect play(edit story, "greet the keeper and Wilf")
+    == "Mr Abbot is usually at the lodge. [Day 1, 8:45 am, at the pond]"
+  expect play(edit story, "talk to the ducks")
+    == "That isn't something you know how to do. (Try HELP.) [Day 1, 8:45 am, at the pond]"
+  expect play(edit story, "talk to Wilf") == "{remark} [Day 1, 8:49 am, at the pond]"
+}
+
 test "a walk by hand notices a scene once, and the notebook keeps it" {
   var story = Session.new()
   expect play(edit story, "notebook").starts_with("You haven't noticed anything yet.")
@@ -88,6 +105,14 @@ test "an offer is named once, with a name that means nothing else" {
   expect play(edit story, "{to_bed}, call it in").starts_with("You already have a habit")
   expect play(edit story, "habits")
     .starts_with("\"in\", from home: north, east, east, east, north, work. * You have done")
+}
+
+test "talk that names a regular can't be a habit's name, but other talk can" {
+  var story = with_an_offer()
+  expect play(edit story, "call it talk to Wilf first")
+    .starts_with(`"talk to wilf first" already means something else.`)
+  name = each("talk to the ducks", "visit Wilf first")
+  expect play(edit story, "call it {name}, {to_bed}, {name}").starts_with("You go through")
 }
 
 // Names a first habit, and returns the line that the story then suggests for breaking it.
