@@ -34,6 +34,15 @@ fn parse_words(words: [Str]) -> Request {
   claim (result == :quit) == (words is ["quit"] | ["exit"])
   claim (result == :agree) == (words is ["yes"] | ["y"])
 
+  // Talk goes to the first regular that it names, and no other line is addressed to anyone.
+  spec is_talk = words is ["talk" | "speak" | "greet", ..]
+  claim match result {
+    :address(regular, command) => is_talk and command == :talk and any at, word in words {
+      regulars.called(word) == regular and names_nobody(words[..at])
+    }
+    else => not is_talk or names_nobody(words)
+  }
+
   if parse_command(words) is some(command) { return :act(command) }
 
   match words {
@@ -56,6 +65,10 @@ fn parse_words(words: [Str]) -> Request {
     ["do", _, ..] => :follow(name: phrase(words[1..]))
     else => :follow(name: phrase(words))
   }
+}
+
+spec fn names_nobody(words: [Str]) -> Bool {
+  every word in words { regulars.called(word) is none }
 }
 
 // A habit's name can't be something that already has a meaning.
@@ -96,3 +109,24 @@ expect parse(each("Call it \"The  Usual\".", "name the usual")) == :accept(name:
 expect parse(each("call", "call it", "name that")) == :accept(name: none)
 expect parse(each("yes", "y", " Y. ", "Yes!")) == :agree
 expect parse("yes please") == :follow(name: "yes please")
+
+test "each regular is called by name or by role, before or after any other" {
+  ways_to_call: List<(Regular, Text, Text)> = [
+    (:abbot, "Mr Abbot", "the park keeper"),
+    (:wilf, "Wilf", "the boy"),
+    (:okafor, "Okafor", "the nurse"),
+    (:pell, "Mrs Pell", "the tea lady"),
+    (:quill, "Miss Quill", "the gardener"),
+    (:edie, "Edie", "the laundry girl"),
+    (:sokol, "Mr Sokol", "the tailor"),
+    (:finch, "Mr Finch", "the piano tuner"),
+  ]
+
+  opening = each("talk to", "speak with", "greet")
+  for (regular, name, role) in ways_to_call {
+    for (_, other_name, other_role) in ways_to_call {
+      expect parse("{opening} {name} about {other_role}") == :address(regular, :talk)
+      expect parse("{opening} {role}, and not {other_name} today") == :address(regular, :talk)
+    }
+  }
+}
