@@ -11,6 +11,10 @@ Name a habit with `call it`, or just say `yes`, and the clerk names it after whe
 On some mornings a regular has an errand for you, to `take` and then `give` before noon. By hand it
 makes you late, but it can wear into a habit too. Run one three times, and something comes of it.
 
+A line that begins with `talk`, `speak` or `greet` is addressed to the first regular that it names,
+whatever follows, so `talk to Wilf about Mrs Pell` talks to Wilf. A regular goes by the last word of
+their name or their role, such as `abbot` or `keeper`. Such a line can't be a habit's name.
+
 Build it with `stet build`, and run `tmp/main`. It reads a line at a time, and `help` lists the
 commands. A story is played at one sitting, and isn't saved.
 
@@ -70,6 +74,9 @@ The park
 - A regular's remark is about the latest change in their drama, or else is small talk, and is never
   about a change that's still to come. That `talk` asks for the right person and time is only
   tested.
+- A line whose first word is `talk`, `speak` or `greet` is addressed to the first regular that it
+  names, and no other line is addressed to anyone by name. If that regular's place is elsewhere, it
+  changes nothing. Which words name whom is only tested.
 - Until the story ends, a clerk who isn't home can always take a step nearer, and one who is home
   after dark can sleep.
 

@@ -37,17 +37,17 @@ fn parse_words(words: [Str]) -> Request {
   // Talk goes to the first regular that it names, and no other line is addressed to anyone.
   spec is_talk = words is ["talk" | "speak" | "greet", ..]
   claim match result {
-    :address(regular, command) => is_talk and command == :talk and any at, word in words {
-      regulars.called(word) == regular and names_nobody(words[..at])
+    :address(regular, command) => is_talk and command == :talk and any at in 1..words.size {
+      regulars.called(words[at]) == regular and names_nobody(words[1..at])
     }
-    else => not is_talk or names_nobody(words)
+    else => not is_talk or names_nobody(words[1..])
   }
 
   if parse_command(words) is some(command) { return :act(command) }
 
   match words {
     [] => :nothing
-    ["talk" | "speak" | "greet", ..] if regulars.called(words[words.size - 1]) is some(regular) =>
+    ["talk" | "speak" | "greet", ..] if first_named(words[1..]) is some(regular) =>
       :address(regular, :talk)
     ["call" | "name"] | ["call" | "name", "it" | "this" | "that"] => :accept(name: none)
     ["call" | "name", "it" | "this" | "that", ..] => :accept(name: phrase(words[2..]))
@@ -65,6 +65,14 @@ fn parse_words(words: [Str]) -> Request {
     ["do", _, ..] => :follow(name: phrase(words[1..]))
     else => :follow(name: phrase(words))
   }
+}
+
+fn first_named(words: [Str]) -> Regular? {
+  for word in words {
+    if regulars.called(word) is some(regular) { return regular }
+  }
+
+  none
 }
 
 spec fn names_nobody(words: [Str]) -> Bool {
