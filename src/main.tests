@@ -28,6 +28,14 @@ test "bytes that aren't text are neither obeyed nor echoed" with scenarios {
   })
 }
 
+test "a line is echoed with the spaces and accents that it was typed with" with scenarios {
+  scenarios.run(main, autostart: false, () => {
+    line = "break\u{a0}CAFE\u{301}"
+    expect run_command("", input: "{line}\n").stdout
+      .contains("> {line}\n\nYou have no habit called \"caf\u{e9}\".\n")
+  })
+}
+
 test "a person at a terminal is answered a line at a time" with scenarios {
   scenarios.run(main, autostart: false, () => {
     story = start_command("", has_terminal: true)
