@@ -54,7 +54,7 @@
 - A run that's already a habit isn't offered. A broken habit is like any other run, and is offered
   again when it's next done.
 - A name is any words that aren't already a command or a habit, so it can't begin with `take` or
-  `give`. It's kept and compared in lower case, and `.,;:!?"` are ignored.
+  `give`. In a name, as in any line, `.,;:!?"` count as spaces.
 - `yes` or `y`, alone on its line, names the run on offer after the place where that run ends,
   without "the", and with `again` after it if it began there too. It's a naming like any other.
 - If a habit has that name already, `yes` is refused, says what the name would be, and changes
@@ -80,7 +80,8 @@
 - A regular says goodbye to a clerk who noticed most of their drama, including its last change.
 - `quit` and `exit` end the story at once. `q` only says how to leave, takes no time, and can't be a
   habit's name.
-- Input that isn't from a terminal is echoed, so that the output reads as a transcript.
+- Input that isn't from a terminal is echoed, so that the output reads as a transcript. The echo
+  isn't composed, and its spaces aren't made plain.
 
 ### Errands
 - There are four: Wilf's letter for Mrs Pell on days 3 to 7, Edie's handkerchief for Miss Quill on 8

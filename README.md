@@ -8,6 +8,11 @@ regulars go by unseen. Break the habit, and you find what is left of them.
 Name a habit with `call it`, or just say `yes`, and the clerk names it after where it ends:
 `office`, `home`, `home again`. If you have a habit of that name already, you're asked for another.
 
+Any Unicode white space in a line counts as a plain space. Names are kept, compared and shown in
+lower case and in Unicode's composed form, NFC, so it doesn't matter how the accent in `café` was
+typed. But `cafe` is a different name, and so is any other lookalike, such as one with a Cyrillic
+letter or a zero-width space in it.
+
 On some mornings a regular has an errand for you, to `take` and then `give` before noon. By hand it
 makes you late, but it can wear into a habit too. Run one three times, and something comes of it.
 
@@ -124,5 +129,7 @@ That no two of the dramas' changes are the same is checked when the story begins
   That a finished habit prints nothing else but its sentence, an offer, and the status line or the
   ending. The model checks these too.
 - The three references and who says goodbye, on both sides of each edge.
+- That each kind of white space is a space, and that a line means the same whether or not its accents
+  are composed.
 - Reading commands and names, a habit's single sentence, that one story can see every change and
   every outcome, and that the program never panics.

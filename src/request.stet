@@ -22,11 +22,12 @@ pub type Request =
   | how_to_quit
   | nothing
 
-const separators = ascii_set(" \t\r.,;:!?\"")
+fn is_separator(c: Char) -> Bool { c.is_space() or c is '.' | ',' | ';' | ':' | '!' | '?' | '"' }
 
 pub fn parse(line: Str) -> Request {
-  lowered = unicode.lower(line)
-  parse_words(lowered.split_in(separators).filter(word => not word.is_empty()))
+  // Some letters only compose in lower case, and composing can make a semicolon.
+  composed = unicode.nfc(unicode.lower(line))
+  parse_words(unicode.split_where(composed, is_separator).filter(word => not word.is_empty()))
 }
 
 fn parse_words(words: [Str]) -> Request {
