@@ -109,3 +109,26 @@ test "on every day, coming back to a place doesn't bring back a regular who is a
     }
   }
 }
+
+test "the bee is in the rose walk until day 9, and then there's a bare stem" {
+  day = each(8, 9, 20)
+  var visitor = newcomer(day)
+  for way in way_to(:rose_walk).words() { _ = visitor.enter(way) }
+  expect visitor.enter("sit")
+    == "You sit for a while. "
+      + if day == 8 {
+        "One late bee is going through the flowers like a man through his pockets."
+      } else {
+        "A bare stem taps on the brickwork like a man who has been kept waiting."
+      }
+}
+
+test "on the last day, the office is seen from its step" {
+  var visitor = newcomer(20)
+  for way in way_to(:kiosk).words() { _ = visitor.enter(way) }
+  sight = "Harker & Lyle, Marine Assurance, have gone. The door is locked, and there is a pale"
+    + " square where the brass plate was. South is the kiosk."
+  expect visitor.enter("north") == sight and visitor.enter("look") == sight
+  expect visitor.enter("sit")
+    == "You sit for a while. The step is cold, and nobody writes down how long you stay."
+}
