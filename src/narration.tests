@@ -132,3 +132,46 @@ test "on the last day, the office is seen from its step" {
   expect visitor.enter("sit")
     == "You sit for a while. The step is cold, and nobody writes down how long you stay."
 }
+
+// Whether the story has taken away what this place began with. This goes by what the story tells.
+fn is_stripped(clerk: Clerk) -> Bool {
+  match clerk.place {
+    :office => clerk.refusal("work") is some(reason) and reason.contains("the door is locked")
+    :rose_walk => dramas.of(:finch).changes.any(change => {
+      change.scene.contains("has not left one rose") and change.begins.day <= clerk.day
+    })
+    else => false
+  }
+}
+
+// What `look` and `sit` say of the place itself, without who is there or the ways out.
+fn scenery(take visitor: Visitor) -> Text {
+  sentences = visitor.enter("look").split_text(". ").filter(sentence => {
+    not sentence.ends_with("is here")
+      and sentence.words().first() is not some("North" | "South" | "East" | "West")
+  })
+
+  "{sentences.join(". ")}. {visitor.enter("sit")}"
+}
+
+fn visiting(place: Place, day: Int) -> Visitor? {
+  var visitor = newcomer(day)
+  if not visitor.can_reach(place) { return none }
+  for way in way_to(place).words() { _ = visitor.enter(way) }
+  visitor
+}
+
+test "on every day, a place is as it was on the first, but for what the story has taken away" {
+  place = each(Place.all)
+  at_first = scenery(visiting(place, 1) else panic("nothing is shut on the first day"))
+  for day in 2..=20 {
+    visitor = visiting(place, day) else continue
+    today = scenery(visitor)
+    if is_stripped(visitor.clerk) {
+      expect ["bee ", "flowers", "stool", "stove", "clock"].filter(word => today.contains(word))
+        == []
+    } else {
+      expect today == at_first
+    }
+  }
+}
