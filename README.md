@@ -125,6 +125,8 @@ That no two of the dramas' changes are the same is checked when the story begins
   for every regular, all through every day that they can be met.
 - That a place's description has its regular just when they are there. This is tried at every place
   on every day that it can be reached, on arriving and by `look`.
+- That the rose walk loses its bee and the office its stool just when the story says, and that no
+  other scenery changes. This is tried at every place on every day that it can be reached.
 - That the last day's warning is given only on coming to that day by habit, and where it stands.
   That a finished habit prints nothing else but its sentence, an offer, and the status line or the
   ending. The model checks these too.

@@ -13,7 +13,7 @@ pub fn deed(command: Command, before: World, after: World, is_familiar: Bool) ->
     :go(_) if after.is_dark() => "You come {after.place.destination()} in the last of the light."
     :go(_) if is_familiar => "You come {after.place.destination()}. {bearings(after)}"
     :go(_) | :look => surroundings(after)
-    :sit => "You sit for a while. {after.place.stillness()}"
+    :sit => "You sit for a while. {after.place.stillness(after.time.day)}"
     :talk => {
       regular = after.company() else panic("the clerk has just talked to someone")
       dramas.of(regular).remark(before.time)
@@ -31,7 +31,7 @@ pub fn deed(command: Command, before: World, after: World, is_familiar: Bool) ->
 
 pub fn surroundings(world: World) -> Text {
   company = if world.company() is some(who) { "{who.title}, {who.role}, is here." } else { "" }
-  "{world.place.description()} {company} {bearings(world)}"
+  "{world.place.description(world.time.day)} {company} {bearings(world)}"
 }
 
 fn bearings(world: World) -> Text {

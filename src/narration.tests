@@ -72,7 +72,7 @@ test "on every day, each regular speaks of the latest change, and never of one t
 
 // The text names the regular who can be talked to here, if there is one, and nobody else.
 fn check_company(clerk: Clerk, text: Str) {
-  expect text.starts_with(clerk.place.description())
+  expect text.starts_with(on_one_line(clerk.place.description(clerk.day)))
   for regular in Regular.all {
     is_here = regular.haunt == clerk.place and clerk.refusal("talk") is none
     expect text.contains("{regular.title}, {regular.role}, is here.") == is_here

@@ -1,4 +1,7 @@
 // The places, and the paths between them.
+import ./calendar { last_day }
+
+const first_day_without_roses = 9
 
 pub type Direction = north | south | east | west
 
@@ -55,7 +58,7 @@ pub const plan = """
   home      bandstand -- chess tables -- rose walk
   """
 
-pub fn Place.description(self) -> Str {
+pub fn Place.description(self, day: Int) -> Str {
   match self {
     :home =>
       "Your room: a bed, a chair, a hook for your hat. The window gives on the park railings."
@@ -63,6 +66,10 @@ pub fn Place.description(self) -> Str {
     :pond => "Brown water with the sky in it, an island of willows, and ducks who expect little."
     :footbridge => "Eleven planks and an iron handrail, over the stream that leaves the pond."
     :kiosk => "A green hut with a hatch, smelling of tea urn and currant buns."
+    :office if day == last_day => """
+      Harker & Lyle, Marine Assurance, have gone. The door is locked, and there is a pale square
+      where the brass plate was.
+      """
     :office => "Harker & Lyle, Marine Assurance. Your stool is the third from the stove."
     :glasshouse =>
       "Warm, wet air, and palms that stoop to fit the roof. Something is always dripping."
@@ -73,17 +80,20 @@ pub fn Place.description(self) -> Str {
 }
 
 // What someone who sits here would hear or see.
-pub fn Place.stillness(self) -> Str {
+pub fn Place.stillness(self, day: Int) -> Str {
   match self {
     :home => "The lodger upstairs crosses his floor, and crosses it back."
     :lodge => "By-law 9, you learn, forbids the beating of carpets."
     :pond => "A duck draws a long V across the water, and the water forgets it."
     :footbridge => "A leaf goes in under one side, and you wait until it comes out at the other."
     :kiosk => "Sparrows go over the ground under the hatch like auditors."
+    :office if day == last_day => "The step is cold, and nobody writes down how long you stay."
     :office => "The clock is louder when you aren't writing."
     :glasshouse => "A drop gathers on a leaf, takes its time, and goes down your collar."
     :bandstand => "The roof hands your cough back to you, improved."
     :chess_tables => "A leaf lands on the king's fourth square. It is a sound opening."
+    :rose_walk if day >= first_day_without_roses =>
+      "A bare stem taps on the brickwork like a man who has been kept waiting."
     :rose_walk => "One late bee is going through the flowers like a man through his pockets."
   }
 }
