@@ -1,10 +1,7 @@
 # Notes
 
 ## Open questions
-- What should `yes` do when its name is already a habit's, as with a second way to the office? The
-  ticket says that the name then follows the new run, but rule 1 keeps it for the old one. So for
-  now `yes` is refused there, and the offer stands. It could make up a name instead, such as
-  `office 2`.
+None.
 
 ## Rules that must always hold
 1. A habit does exactly the commands that I learned it from, whatever I name or break later.
@@ -67,7 +64,8 @@
 - A habit that's stopped short is kept. Like a step typed by hand, it reveals just the place where
   the clerk then stands.
 - The day begins at 8:25, and work runs from 9 to 5. Lateness only changes the final reference,
-  which improves with 8 days of starting work by 9:00, and again with 16.
+  which improves with 8 days of starting work by 9:00, and again with 16. A clerk who never goes
+  to work gets the lowest, "Has generally arrived."
 - The clerk can't sleep before 5, and from 7 can only walk home and sleep.
 - The footbridge is shut on days 8 to 10, and some regulars are away on some days. While it's shut,
   breaking any habit that goes there says so, but that isn't kept in the notebook.
