@@ -65,3 +65,7 @@ expect_text 'THE END'
 # A line of a megabyte.
 { repeat 200000 word | tr '\n' ' '; printf '\nnorth\n'; } | play
 expect_text 'at the lodge]'
+
+# Talk that names its regular after a megabyte of no-break spaces and combining accents.
+{ printf 'north\ntalk '; repeat 200000 'e\314\201\302\240' | tr -d '\n'; echo keeper; } | play
+expect_text '"Keep to the path," says Mr Abbot'
