@@ -51,13 +51,6 @@ pub proof fn earlier_deliveries_come_first(errand: Errand, day: Int, deliveries:
   if deliveries.last() is some(last) {
     before = deliveries[..deliveries.size - 1]
     earlier_deliveries_come_first(errand, day, before)
-    if last.day < day {
-      count_same(
-        before,
-        delivery => delivery.errand == errand and delivery.day < day,
-        delivery => delivery.errand == errand,
-      )
-    }
   }
 }
 
