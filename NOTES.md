@@ -69,8 +69,8 @@ None.
 - The clerk can't sleep before 5, and from 7 can only walk home and sleep.
 - The footbridge is shut on days 8 to 10, and some regulars are away on some days. While it's shut,
   breaking any habit that goes there says so, but that isn't kept in the notebook.
-- From day 9, sitting in the rose walk finds a bare stem in place of the bee. On day 20 the office is
-  described as locked and empty, and the clerk sits on its step.
+- From day 9, sitting in the rose walk finds a bare stem in place of the bee. On day 20 the office
+  is described as locked and empty, and the clerk sits on its step.
 - On day 20 there's no work, and sleep at any hour ends the story, without asking first.
 - A habit that takes the clerk from an earlier day into day 20 warns of that, whether it finishes or
   is stopped, unless the story is over. The warning comes after all else but an offer or the status

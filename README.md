@@ -77,8 +77,8 @@ The park
   or from the future.
 - Whatever is noticed is added to the notebook, and no change is in it twice.
 - A regular's remark is about the latest change in their drama, or else is small talk, and is never
-  about a change that's still to come. That `talk` asks for the right person and time is only
-  tested.
+  about a change that's still to come. That `talk` prints that remark, for the right person and
+  time, is only tested.
 - A line whose first word is `talk`, `speak` or `greet` is addressed to the first regular that it
   names, and no other line is addressed to anyone by name. If that regular's place is elsewhere, it
   changes nothing. Which words name whom is only tested.
@@ -97,8 +97,8 @@ Errands
 
 The end
 - The story is over just when you have quit, or have slept at home on day 20, by hand or in a habit.
-- Any line that brings you into day 20 adds a warning to its answer, unless that line is `sleep`.
-  That `sleep` tells of the day in its own words is only tested.
+- Any line that brings you into day 20 adds a warning to its answer, unless you went to bed by
+  hand. That this tells of the day in its own words is only tested.
 - Of a line's words, only `quit` or `exit`, by itself, asks to quit. That the program reads on until
   the story or the input ends is only tested.
 
@@ -131,7 +131,7 @@ That no two of the dramas' changes are the same is checked when the story begins
   That a finished habit prints nothing else but its sentence, an offer, and the status line or the
   ending. The model checks these too.
 - The three references and who says goodbye, on both sides of each edge.
-- That each kind of white space is a space, and that a line means the same whether or not its accents
-  are composed.
+- That each kind of white space is a space, and that a line means the same whether or not its
+  accents are composed.
 - Reading commands and names, a habit's single sentence, that one story can see every change and
   every outcome, and that the program never panics.

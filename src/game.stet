@@ -16,7 +16,7 @@ pub type Game {
   claim every _, habit in @habits.by_name { occurs_twice(@trail.history(), habit.steps()) }
   claim if @habits.on_offer is some(run) { occurs_twice(@trail.history(), run.steps()) }
 
-  // None of them joins part of one day to another across a night.
+  // Any of those that goes on past a line ending in sleep is made of whole days.
   claim every _, habit in @habits.by_name { habit.keeps_days_whole() }
   claim if @habits.on_offer is some(run) { run.keeps_days_whole() }
 
