@@ -1,9 +1,6 @@
 // Taking up an offer with `yes`.
-import ./playing { play, posting, to_bed, to_work, with_both_crossings }
+import ./playing { play, posting, to_bed, to_work, with_an_offer, with_both_crossings }
 import ./session { Session }
-
-// On the evening of day 2, at the office, with the morning's walk on offer.
-const two_mornings = "{to_work}, {to_bed}, {to_work}"
 
 test "help lists yes under call it" {
   var story = Session.new()
@@ -20,8 +17,7 @@ test "with nothing on offer, yes says so" {
 }
 
 test "the crossings become office and home, and the two together home again" {
-  var story = Session.new()
-  _ = play(edit story, two_mornings)
+  var story = with_an_offer()
   expect story.answer("yes") == """
     Your feet have it by heart. From now on, you need only say "office".
 
@@ -56,8 +52,8 @@ test "a run is named after where it ends, though the clerk had turned off it" {
 }
 
 test "an offer can be taken up later and elsewhere, and the habit broken" {
-  var story = Session.new()
-  expect play(edit story, "{two_mornings}, s, w, call it").starts_with("It needs a name")
+  var story = with_an_offer()
+  expect play(edit story, "s, w, call it").starts_with("It needs a name")
 
   answer = play(edit story, "yes")
   expect answer.contains(`"office", from home: north, east, east, east, north, work.`)
@@ -67,8 +63,8 @@ test "an offer can be taken up later and elsewhere, and the habit broken" {
 }
 
 test "yes takes up an offer that was turned down, and ends the no" {
-  var story = Session.new()
-  expect play(edit story, "{two_mornings}, no, yes").contains(`you need only say "office".`)
+  var story = with_an_offer()
+  expect play(edit story, "no, yes").contains(`you need only say "office".`)
   expect play(edit story, "break office, {to_bed}, call it out, {to_work}")
     .contains("before: north, east, east, east, north, work.")
   expect play(edit story, "call it the usual").contains(`"the usual", from home: north, east`)
@@ -93,8 +89,8 @@ test "yes takes up an errand, beside a habit of another name that ends at the sa
 
 // On the evening of day 4, "office" is the plain crossing, and the postal round is on offer.
 fn with_office_taken(naming: Str) -> Session {
-  var story = Session.new()
-  _ = play(edit story, "{two_mornings}, {naming}, {to_bed}, yes, {posting}, home, {posting}")
+  var story = with_an_offer()
+  _ = play(edit story, "{naming}, {to_bed}, yes, {posting}, home, {posting}")
   story
 }
 

@@ -1,5 +1,5 @@
 import ./dramas/cat
-import ./playing { play, stay_in, to_bed, to_work }
+import ./playing { between, on_day, play, stay_in, to_bed, to_work }
 import ./session { Session }
 
 // On the other days the clerk is a minute late, or stays at home if the footbridge is shut.
@@ -12,7 +12,7 @@ fn reference_after(punctual_days: Int) -> Text? {
   }
 
   answer = play(edit story, "sleep")
-  (try answer.cut_text("Mr Lyle. It says, \"").1).cut('"').0
+  try between(answer, "Mr Lyle. It says, \"", "\"")
 }
 
 test reference_after {
@@ -47,9 +47,8 @@ test "nobody says goodbye to a clerk who saw fewer, or missed the last" {
 
 // The cat's third and last changes leave lasting traces, and its fourth lasts until day 16.
 test "one more visit to the lodge is enough for Mr Abbot's goodbye" {
-  var story = Session.new()
+  var story = on_day(16)
   is_visited = each(false, true)
-  stay_in(edit story, 15)
   if is_visited { _ = play(edit story, "n, s") }
   stay_in(edit story, 4)
   expect play(edit story, "n, s, sleep").contains(cat.tale.farewell.lines()[0]) == is_visited

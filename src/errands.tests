@@ -1,20 +1,9 @@
 // Runs errands by typing.
-import ./playing { play, posting, stay_in, to_bed, with_a_postal_round, with_both_crossings }
+import ./playing {
+  after_the_gale, grand_tour, long_way_to_bed, on_day, play, posting, reply, stay_in, to_bed,
+  with_a_postal_round, with_both_crossings,
+}
 import ./session { Session }
-
-// At home in the morning, without ever having been out.
-fn on_day(day: Int) -> Session {
-  var story = Session.new()
-  stay_in(edit story, day - 1)
-  story
-}
-
-// The first paragraph of the last answer.
-fn reply(edit story: Session, lines: Str) -> Text {
-  (earlier, last) = lines.cut_last(',')
-  if last is not none { _ = play(edit story, earlier) }
-  story.answer(last else lines).cut_text("\n\n").0.words().list().join(" ")
-}
 
 test "help lists take and give" {
   var story = Session.new()
@@ -181,7 +170,7 @@ test "an outcome waits, is told last and once, and isn't what a second look repe
 
 test "breaking a habit tells of a place with only an outcome in its usual turn" {
   var story = with_a_postal_round()
-  _ = play(edit story, "post, s, w, w, w, s, sleep, post, out")
+  _ = play(edit story, "post, {to_bed}, post, out")
   expect play(edit story, "break in").contains("AT THE POND {crew_list} ON THE FOOTBRIDGE")
 }
 
@@ -210,7 +199,7 @@ test "a clerk who runs every errand and goes everywhere sees every change and ev
       _ = play(edit story, "n, take, e, s, e, e, give, w, w, n, w, s")
     }
 
-    answer = play(edit story, "n, e, s, e, e, n, n, work, s, w, e, s, w, w, n, n, s, w, s, sleep")
+    answer = play(edit story, grand_tour)
   }
 
   expect answer.contains(
@@ -218,15 +207,6 @@ test "a clerk who runs every errand and goes everywhere sees every change and ev
       + " trace, 0."
   )
 }
-
-// On the morning of day 8, at home, with the footbridge shut.
-fn after_the_gale() -> Session {
-  var story = with_both_crossings()
-  _ = play(edit story, "in, out, call it day, day, day, day, day")
-  story
-}
-
-const long_way_to_bed = "s, s, w, w, n, w, s, sleep"
 
 test "breaking Edie's round shows her outcome, and the two errands that are open on it" {
   var story = after_the_gale()
@@ -268,8 +248,8 @@ test "with habits for the walking, a clerk can earn every outcome and the best r
     n, e, e, look, e, n, work, call it onward, s, w, w, w, e, s, e, e, n, w, w, w, s, sleep,
     n, e, e, e, n, work, call it in, s, w, w, w, look, e, s, e, e, look, call it round, n, w, w, w,
     s, sleep,
-    n, e, s, take, n, n, give, s, s, e, e, n, n, work, s, s, w, w, n, w, s, sleep,
-    n, e, s, take, n, n, give, s, s, e, e, n, n, work, s, s, w, w, n, w, s, sleep, call it back,
+    n, e, s, take, n, n, give, s, s, e, e, n, n, work, {long_way_to_bed},
+    n, e, s, take, n, n, give, s, s, e, e, n, n, work, {long_way_to_bed}, call it back,
     n, e, s, take, n, n, give, s, s, e, e, look, n, n, work, call it up, back,
     there, take, across, give, onward, out,
     there, take, across, give, onward, out,

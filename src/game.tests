@@ -1,14 +1,8 @@
 import ./calendar { morning }
 import ./park
-import ./playing { posting, to_bed, to_work }
-import ./request
+import ./playing { command_for, posting, to_bed, to_work }
 
-fn commands(lines: Str) -> List<Command> {
-  lines.split(',').map(line => {
-    :act(command) = request.parse(line) else panic("that isn't a command")
-    command
-  })
-}
+fn commands(lines: Str) -> List<Command> { lines.split(',').map(command_for) }
 
 // Gives the clerk a habit without the days that it would take to learn it.
 fn Game.implant(edit self, name: Str, lines: Str) {

@@ -10,17 +10,17 @@ const warning = """
 // On the morning of day 19, with the habit "two days" as well.
 fn on_the_last_day_but_one() -> Session {
   var story = with_a_usual_day()
-  _ = play(edit story, "home again, home again, call it two days")
+  _ = play(edit story, "day, day, call it two days")
   stay_in(edit story, 13)
   story
 }
 
 test "a habit that ends on the last morning says so, once" {
   var story = on_the_last_day_but_one()
-  _ = play(edit story, "office")
-  expect story.answer("home")
+  _ = play(edit story, "in")
+  expect story.answer("out")
     .ends_with("the next morning.\n\n{warning}\n\n[Day 20, 8:25 am, at home]")
-  for line in ["office", "notebook", "home"] {
+  for line in ["in", "notebook", "out"] {
     expect not play(edit story, line).contains("It's the last day")
   }
 
@@ -44,7 +44,7 @@ test "the warning comes before an offer" {
 
 test "going to bed by hand tells of the last day in its own words" {
   var story = on_the_last_day_but_one()
-  expect play(edit story, "office, {to_bed}")
+  expect play(edit story, "in, {to_bed}")
     == "You hang up your hat, eat something, and sleep. You wake at the usual time, with no office"
       + " to go to. The day is yours, until you SLEEP. [Day 20, 8:25 am, at home]"
 }

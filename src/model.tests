@@ -7,7 +7,7 @@ import ./park { Place }
 import ./plain_clerk { Clerk, leads_to }
 import ./plain_diary { Diary, Move, joined }
 import ./plain_errands { chores }
-import ./playing { play }
+import ./playing { between, play }
 import ./regulars { Regular }
 import ./session { Session }
 
@@ -29,8 +29,6 @@ const changes = dramas.all_changes()
 fn Move.to(self) -> Place {
   leads_to(@from, @command) else panic("the clerk walked where there's no path")
 }
-
-fn between(text: Str, start: Str, end: Str) -> Str? { (try text.cut_text(start).1).cut_text(end).0 }
 
 fn times_told(answer: Str, passage: Str) -> Int { answer.count(passage.lines()[0]) }
 

@@ -1,6 +1,6 @@
 // Visits every place on every day, and checks what's printed of the regulars against the calendar.
 import ./plain_clerk { Clerk }
-import ./playing { stay_in }
+import ./playing { first_paragraph, on_day, on_one_line }
 import ./park { Place }
 import ./regulars { Regular }
 import ./session { Session }
@@ -20,25 +20,18 @@ table way_to(place: Place) -> Str {
   :office       => "north east south east east north north"
 }
 
-fn on_one_line(text: Str) -> Text { text.words().list().join(" ") }
-
-// At home in the morning, without ever having been out.
-fn newcomer(day: Int) -> Visitor {
-  var story = Session.new()
-  stay_in(edit story, day - 1)
-  Visitor { story, clerk: Clerk { day } }
-}
+fn newcomer(day: Int) -> Visitor { Visitor { story: on_day(day), clerk: Clerk { day } } }
 
 fn Visitor.can_reach(self, place: Place) -> Bool {
   place != :footbridge or not @clerk.is_bridge_shut()
 }
 
-// Returns the first paragraph of the answer. The others are sights, offers and the status.
+// Returns the first paragraph of the answer.
 fn Visitor.enter(edit self, command: Str) -> Text {
   answer = @story.answer(command)
   if @clerk.refusal(command) is none { @clerk.perform(command, is_habit: false) }
   expect answer.ends_with(@clerk.status())
-  on_one_line(answer.cut_text("\n\n").0)
+  first_paragraph(answer)
 }
 
 // What the regular here has to say: their remark on the latest change that has begun, if any has.

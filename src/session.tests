@@ -1,4 +1,7 @@
-import ./playing { play, stay_in, to_bed, to_work }
+import ./playing {
+  after_the_gale, between, detour, grand_tour, long_way_to_bed, on_day, on_one_line, play, stay_in,
+  to_bed, to_work, with_a_usual_day, with_an_offer,
+}
 
 test "the short way is just in time, and dawdling is late" {
   var story = Session.new()
@@ -8,8 +11,7 @@ test "the short way is just in time, and dawdling is late" {
 }
 
 test "the story is over after twenty days" {
-  var story = Session.new()
-  stay_in(edit story, 19)
+  var story = on_day(20)
   expect not story.is_over()
   _ = play(edit story, "sleep")
   expect story.is_over()
@@ -87,14 +89,6 @@ test "on the first morning, Edie doesn't speak of that evening" {
       + " [Day 1, 8:47 am, at the bandstand]"
 }
 
-// On the evening of day 2, at the office, with the morning's walk on offer.
-fn with_an_offer() -> Session {
-  var story = Session.new()
-  expect play(edit story, "{to_work}, {to_bed}, {to_work}")
-    .contains("You have done this before: north, east, east, east, north, work.")
-  story
-}
-
 test "an offer is named once, with a name that means nothing else" {
   var story = with_an_offer()
   expect play(edit story, "call it").starts_with("It needs a name")
@@ -118,8 +112,8 @@ test "talk that names a regular can't be a habit's name, but other talk can" {
 // Names a first habit, and returns the line that the story then suggests for breaking it.
 fn suggested_break(edit story: Session, name: Str) -> Text? {
   _ = play(edit story, "look, look, look, look, look, look")
-  answer = story.answer("call it {name}").words().list().join(" ")
-  (try answer.cut_text("walking past, ").1).cut_text(".) [").0
+  answer = on_one_line(story.answer("call it {name}"))
+  try between(answer, "walking past, ", ".) [")
 }
 
 test "the suggested line breaks a habit whose name doesn't survive capitals" {
@@ -138,11 +132,11 @@ test "whatever a habit is called, it can be followed and broken as the story say
 
 test "a run isn't announced again once it's a habit, or has been turned down" {
   var story = with_an_offer()
-  reply = each("call it in", "no")
-  expect not play(edit story, "{reply}, {to_bed}, no, {to_work}").contains("done this before")
+  response = each("call it in", "no")
+  expect not play(edit story, "{response}, {to_bed}, no, {to_work}").contains("done this before")
 
   // A run that was turned down can still be taken up. Otherwise last night's offer stands.
-  on_offer = if reply == "no" { "north, east" } else { "south, west" }
+  on_offer = if response == "no" { "north, east" } else { "south, west" }
   expect play(edit story, "habits").contains("done this before: {on_offer}")
 }
 
@@ -228,15 +222,6 @@ test "q interrupts no run, leaves the offer alone, and can't be a name" {
   expect play(edit story, "exit") == "The park goes on without you." and story.is_over()
 }
 
-// On the morning of day 4, at home, with the habits "in", "out" and "day".
-fn with_habits() -> Session {
-  var story = with_an_offer()
-  expect play(edit story, "call it in, {to_bed}, call it out, in, out")
-    .contains("You have done this before: \"in\", \"out\".")
-  _ = play(edit story, "call it day")
-  story
-}
-
 test "a morning that begins with a look around the room can become part of a day" {
   var story = Session.new()
   _ = play(edit story, "look, {to_work}, {to_bed}, look, {to_work}, call it in")
@@ -266,7 +251,7 @@ test "nine o'clock is in time, and a minute past is late" {
 }
 
 test "a habit of habits expands to all of their commands" {
-  var story = with_habits()
+  var story = with_a_usual_day()
   expect play(edit story, "habits").contains(
     "\"day\", from home: \"in\", \"out\". In full: north, east, east, east, north, work,"
       + " south, west, west, west, south, sleep."
@@ -275,27 +260,26 @@ test "a habit of habits expands to all of their commands" {
 }
 
 test "a habit that ends after the next day's work doesn't say that it's morning" {
-  var story = with_habits()
-  detour = "s, e, e, n, n, work"
+  var story = with_a_usual_day()
   _ = play(edit story, "day, day, call it two days, n, e, {detour}, out")
 
   // The fallen tree stops this on its second morning, so its sleep is in the middle of a line.
-  _ = play(edit story, "two days, {detour}, call it long day, s, s, w, w, n, w, s, sleep")
+  _ = play(edit story, "two days, {detour}, call it long day, {long_way_to_bed}")
   stay_in(edit story, 2)
   expect play(edit story, "long day")
     .ends_with("at the office the next evening. [Day 12, 5:00 pm, at the office]")
 }
 
 test "a habit stops at the fallen tree, says why, and the clerk looks up" {
-  var story = with_habits()
-  answer = play(edit story, "day, day, day, day, day")
+  var story = after_the_gale()
+  answer = play(edit story, "day")
   expect answer.contains("\"day\" stops at step 3 of 12 (east): a fallen alder has shut")
   expect answer.contains("The gale has taken the schooner") and not answer.contains("Abbot")
   expect answer.ends_with("[Day 8, 8:31 am, at the pond]")
 }
 
 test "a habit doesn't begin in the wrong place" {
-  var story = with_habits()
+  var story = with_a_usual_day()
   expect play(edit story, "n, e, in")
     == "\"in\" stops at step 1 of 6 (north): it begins at home, and you aren't there."
       + " (An errand at the pond: Wilf has a letter for Mrs Pell, at the kiosk. TAKE it, and GIVE"
@@ -303,14 +287,14 @@ test "a habit doesn't begin in the wrong place" {
 }
 
 test "a scene that a habit passed over is found later by its trace" {
-  var story = with_habits()
+  var story = with_a_usual_day()
   expect not play(edit story, "day, day").contains("saucer")
   expect play(edit story, "n").contains("There is a saucer behind the water butt")
 }
 
 test "breaking a habit reveals what remains along its route, once" {
-  var story = with_habits()
-  answer = play(edit story, "day, day, day, day, break in")
+  var story = after_the_gale()
+  answer = play(edit story, "break in")
   expect answer.contains("AT THE LODGE There is a saucer")  // A trace.
   expect answer.contains("AT THE POND The gale has taken")  // Today's scene.
   expect answer.contains("AT THE KIOSK There is knitting")
@@ -327,19 +311,19 @@ test "breaking a habit reveals what remains along its route, once" {
 }
 
 test "breaking a habit that crosses the footbridge reveals the fallen tree" {
-  var story = with_habits()
-  expect play(edit story, "day, day, day, day, break in").contains("A fallen alder has shut")
+  var story = after_the_gale()
+  expect play(edit story, "break in").contains("A fallen alder has shut")
 }
 
 test "breaking a habit doesn't deny the traces that the clerk has already noticed" {
-  var story = with_habits()
+  var story = with_a_usual_day()
   expect play(edit story, "day, day, break in").contains("There is a saucer")
   expect play(edit story, "break out").contains("If you have missed anything there, it has left")
   expect play(edit story, "n, look").contains("There is a saucer")
 }
 
 test "what a broken habit reveals joins the notebook once, though its route passes there twice" {
-  var story = with_habits()
+  var story = with_a_usual_day()
   expect play(edit story, "day, day, break day").count("There is a saucer") == 1
 
   notebook = play(edit story, "break in, n, notebook")
@@ -347,7 +331,7 @@ test "what a broken habit reveals joins the notebook once, though its route pass
 }
 
 test "a larger habit is unchanged when one inside it is broken, and the name reused" {
-  var story = with_habits()
+  var story = with_a_usual_day()
   _ = play(edit story, "break in, n, look, s, n, look, s, call it in")
   expect play(edit story, "habits")
     .contains("\"day\", from home: north, east, east, east, north, work, \"out\".")
@@ -355,10 +339,8 @@ test "a larger habit is unchanged when one inside it is broken, and the name reu
 }
 
 test "the steps that a stopped habit did take are learned as part of the detour" {
-  var story = with_habits()
-  detour = "in, s, e, e, n, n, work"
-  _ = play(edit story, "day, day, day, day, {detour}, s, s, w, w, n, w, s, sleep")
-  expect play(edit story, detour)
+  var story = after_the_gale()
+  expect play(edit story, "in, {detour}, {long_way_to_bed}, in, {detour}")
     .contains("before: north, east, south, east, east, north, north, work.")
 }
 
@@ -371,14 +353,13 @@ test "a familiar place is described briefly, until the clerk looks again" {
 }
 
 test "the ways out show that the footbridge is shut" {
-  var story = Session.new()
-  stay_in(edit story, 7)
+  var story = on_day(8)
   expect play(edit story, "n, e").contains("east is the footbridge (shut), west")
 }
 
 test "the day after the gale, the pond is described without Wilf" {
-  var story = with_habits()
-  _ = play(edit story, "day, day, day, day, n, e, s, e, e, n, n, work, s, s, w, w, n, w, s, sleep")
+  var story = after_the_gale()
+  _ = play(edit story, "n, e, {detour}, {long_way_to_bed}")
   answer = play(edit story, "n, e, look")
   expect answer.contains("ducks who expect little. North is") and not answer.contains("Wilf")
   expect answer.ends_with("[Day 9, 8:39 am, at the pond]")
@@ -391,9 +372,9 @@ test "an offer says where its run begins" {
 }
 
 test "a creature of habit leaves with a good reference and few friends" {
-  var story = with_habits()
-  long_day = "in, s, e, e, n, n, work, out, s, w, w, n, w, s, sleep"
-  _ = play(edit story, "day, day, day, day, {long_day}, {long_day}, {long_day}")
+  var story = after_the_gale()
+  long_day = "in, {detour}, out, s, w, w, n, w, s, sleep"
+  _ = play(edit story, "{long_day}, {long_day}, {long_day}")
   expect play(edit story, "day, ".repeat(9) + "day").contains("(work): Harker & Lyle have moved")
 
   answer = play(edit story, "out")
@@ -403,8 +384,7 @@ test "a creature of habit leaves with a good reference and few friends" {
 }
 
 test "a clerk who never goes out is a stranger to everyone" {
-  var story = Session.new()
-  stay_in(edit story, 19)
+  var story = on_day(20)
   answer = play(edit story, "sleep")
   expect answer.contains("One of them moves to let you by.")
   expect answer.contains("Minutes saved, 0. Errands run, 0. Things noticed, 0.")
@@ -413,9 +393,7 @@ test "a clerk who never goes out is a stranger to everyone" {
 
 test "everything can be seen by someone who goes everywhere" {
   var story = Session.new(), answer = ""
-  for _ in 0..20 {
-    answer = play(edit story, "n, e, s, e, e, n, n, work, s, w, e, s, w, w, n, n, s, w, s, sleep")
-  }
+  for _ in 0..20 { answer = play(edit story, grand_tour) }
 
   expect answer.contains("Things noticed, 40.") and answer.contains("Gone without trace, 0.")
   expect answer.contains("Mr Abbot opens both halves") and answer.contains("GERANIUM")

@@ -1,13 +1,11 @@
 // Lines that look the same, but are made of different characters.
 import unicode
-import ./playing { play, to_bed, to_work }
+import ./playing { play, to_bed, with_an_offer }
 import ./request
-import ./session { Session }
 
 test "a name is found as it's shown, however its spaces and accents were typed" {
-  var story = Session.new()
-  expect play(edit story, "{to_work}, {to_bed}, {to_work}, call it the\u{a0}usual")
-    .contains(`you need only say "the usual".`)
+  var story = with_an_offer()
+  expect play(edit story, "call it the\u{a0}usual").contains(`you need only say "the usual".`)
   expect play(edit story, "{to_bed}, call it the usual").starts_with("You already have a habit")
   expect play(edit story, "call it CAFE\u{301}").contains("you need only say \"caf\u{e9}\".")
   expect play(edit story, "the usual").starts_with(`You go through "the usual"`)

@@ -1,6 +1,8 @@
 // Each reason that can stop a habit, in the words that the player reads. The fallen tree and the
 // wrong starting place are in session.tests.
-import ./playing { play, stay_in, to_bed, to_work, with_a_postal_round, with_both_crossings }
+import ./playing {
+  on_day, play, posting, stay_in, to_bed, to_work, with_a_postal_round, with_both_crossings,
+}
 import ./session { Session }
 
 // Goes round a lap twice, and names it.
@@ -129,15 +131,14 @@ test "a habit that takes an errand just before noon can't deliver it" {
 
 test "a habit that only delivers stops if the errand wasn't taken" {
   var story = with_both_crossings()
-  _ = play(edit story, "n, e, take, e, e, give, n, work, out")
+  _ = play(edit story, "{posting}, out")
   _ = play(edit story, "n, e, take, look, e, e, give, n, work, call it run, out")
   expect stop_in(edit story, "n, e, run")
     == "step 3 of 5 (give): you have nothing to deliver. [Day 5, 8:43 am, at the kiosk]"
 }
 
 test "a habit can't take a second errand, or give one to the wrong person" {
-  var story = Session.new()
-  stay_in(edit story, 10)
+  var story = on_day(11)
   _ = play(edit story, "n, e, s, e, take, w, n, e, give, w, w, s")
   stay_in(edit story, 1)
   _ = play(edit story, "n, e, look, s, e, take, sit, call it fetch")

@@ -1,5 +1,4 @@
-import ./playing { to_bed, to_work }
-import ./request
+import ./playing { command_for, to_bed, to_work }
 import ./world { World }
 
 // Does the parts, which have commas between them, and returns the runs that were reported.
@@ -9,7 +8,7 @@ fn reported(parts: Str) -> List<Text> {
   for words in parts.split(',') {
     var part = List<Step>()
     for word in words.words() {
-      :act(command) = request.parse(word) else panic("that isn't a command")
+      command = command_for(word)
       expect world.obstacle(command) is none
       next = world.after(command)
       part.push(Step { from: world.place, command, to: next.place })
