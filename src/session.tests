@@ -42,51 +42,12 @@ test "only quit and exit end the story, whatever key slips" {
   expect fatal == lines.filter(line => line.replace(".", " ").trim() is "quit" | "exit")
 }
 
-test "talking to someone who is elsewhere doesn't talk to whoever is here" {
-  var story = Session.new()
-  expect play(edit story, "n, talk to Wilf")
-    == "Wilf is usually at the pond. [Day 1, 8:31 am, at the lodge]"
-  expect play(edit story, "talk to the keeper").ends_with("[Day 1, 8:35 am, at the lodge]")
-}
-
-test "talk is addressed to the first regular that it names, whatever follows" {
-  var story = Session.new()
-  remark =
-    `"She's my dad's ship," says Wilf. "When a letter comes, I move her on to where it's from."`
-  expect play(edit story, "n, e, talk to Wilf about Mrs Pell")
-    == "{remark} [Day 1, 8:41 am, at the pond]"
-  expect play(edit story, "talk to Mrs Pell about Wilf")
-    == "Mrs Pell is usually at the kiosk. [Day 1, 8:41 am, at the pond]"
-  expect play(edit story, "speak to the boy about his boat")
-    == "{remark} [Day 1, 8:45 am, at the pond]"
-  expect play(edit story, "greet the keeper and Wilf")
-    == "Mr Abbot is usually at the lodge. [Day 1, 8:45 am, at the pond]"
-  expect play(edit story, "talk to the ducks")
-    == "That isn't something you know how to do. (Try HELP.) [Day 1, 8:45 am, at the pond]"
-  expect play(edit story, "talk to Wilf") == "{remark} [Day 1, 8:49 am, at the pond]"
-}
-
 test "a walk by hand notices a scene once, and the notebook keeps it" {
   var story = Session.new()
   expect play(edit story, "notebook").starts_with("You haven't noticed anything yet.")
   expect play(edit story, "n, e").contains("Wilf is towing a toy schooner")
   expect not play(edit story, "w, e").contains("schooner")
   expect play(edit story, "notebook").starts_with("AT THE POND Wilf is towing")
-}
-
-test "a regular talks of the latest change" {
-  var story = Session.new()
-  expect play(edit story, "n, talk").contains("Keep to the path")
-  _ = play(edit story, "s")
-  stay_in(edit story, 5)
-  expect play(edit story, "n, talk").contains("Bait")
-}
-
-test "on the first morning, Edie doesn't speak of that evening" {
-  var story = Session.new()
-  expect play(edit story, "n, e, s, talk")
-    == `"I'm not stopping," says Edie. "I'm only resting the basket."`
-      + " [Day 1, 8:47 am, at the bandstand]"
 }
 
 test "an offer is named once, with a name that means nothing else" {
@@ -342,27 +303,6 @@ test "the steps that a stopped habit did take are learned as part of the detour"
   var story = after_the_gale()
   expect play(edit story, "in, {detour}, {long_way_to_bed}, in, {detour}")
     .contains("before: north, east, south, east, east, north, north, work.")
-}
-
-test "a familiar place is described briefly, until the clerk looks again" {
-  var story = Session.new()
-  expect play(edit story, "n, e").starts_with("Brown water")
-  expect play(edit story, "w, e").starts_with("You come to the pond. North is the glasshouse")
-  answer = play(edit story, "look")
-  expect answer.starts_with("Brown water") and answer.count("Wilf is towing") == 1
-}
-
-test "the ways out show that the footbridge is shut" {
-  var story = on_day(8)
-  expect play(edit story, "n, e").contains("east is the footbridge (shut), west")
-}
-
-test "the day after the gale, the pond is described without Wilf" {
-  var story = after_the_gale()
-  _ = play(edit story, "n, e, {detour}, {long_way_to_bed}")
-  answer = play(edit story, "n, e, look")
-  expect answer.contains("ducks who expect little. North is") and not answer.contains("Wilf")
-  expect answer.ends_with("[Day 9, 8:39 am, at the pond]")
 }
 
 test "an offer says where its run begins" {

@@ -1,66 +1,31 @@
-// Visits every place on every day, and checks what's printed of the regulars against the calendar.
-import ./plain_clerk { Clerk }
-import ./playing { first_paragraph, on_day, on_one_line }
+// How each place is described, and who is said to be there.
+import ./dramas
 import ./park { Place }
+import ./plain_clerk { Clerk }
+import ./playing { after_the_gale, detour, long_way_to_bed, on_day, on_one_line, play }
 import ./regulars { Regular }
 import ./session { Session }
+import ./visitors { Visitor, newcomer }
 
-type Visitor { story: Session, clerk: Clerk }
-
-table way_to(place: Place) -> Str {
-  :home         => ""
-  :lodge        => "north"
-  :pond         => "north east"
-  :footbridge   => "north east east"
-  :glasshouse   => "north east north"
-  :bandstand    => "north east south"
-  :chess_tables => "north east south east"
-  :rose_walk    => "north east south east east"
-  :kiosk        => "north east south east east north"
-  :office       => "north east south east east north north"
+test "a familiar place is described briefly, until the clerk looks again" {
+  var story = Session.new()
+  expect play(edit story, "n, e").starts_with("Brown water")
+  expect play(edit story, "w, e").starts_with("You come to the pond. North is the glasshouse")
+  answer = play(edit story, "look")
+  expect answer.starts_with("Brown water") and answer.count("Wilf is towing") == 1
 }
 
-fn newcomer(day: Int) -> Visitor { Visitor { story: on_day(day), clerk: Clerk { day } } }
-
-fn Visitor.can_reach(self, place: Place) -> Bool {
-  place != :footbridge or not @clerk.is_bridge_shut()
+test "the ways out show that the footbridge is shut" {
+  var story = on_day(8)
+  expect play(edit story, "n, e").contains("east is the footbridge (shut), west")
 }
 
-// Returns the first paragraph of the answer.
-fn Visitor.enter(edit self, command: Str) -> Text {
-  answer = @story.answer(command)
-  if @clerk.refusal(command) is none { @clerk.perform(command, is_habit: false) }
-  expect answer.ends_with(@clerk.status())
-  first_paragraph(answer)
-}
-
-// What the regular here has to say: their remark on the latest change that has begun, if any has.
-fn due_remark(clerk: Clerk) -> Text {
-  regular = Regular.all.first_where(regular => regular.haunt == clerk.place)
-    else panic("only a regular can be talked to")
-  tale = dramas.of(regular)
-  begun = tale.changes.filter(
-    change => (change.begins.day, change.begins.minute) <= (clerk.day, clerk.minute)
-  )
-  latest = begun.max_by(change => (change.begins.day, change.begins.minute))
-  on_one_line(latest?.remark else tale.small_talk)
-}
-
-test "on every day, each regular speaks of the latest change, and never of one that's to come" {
-  start = newcomer(each(1..=20))
-  for regular in Regular.all {
-    var visitor = copy start
-    if not visitor.can_reach(regular.haunt) { continue }
-    for way in way_to(regular.haunt).words() { _ = visitor.enter(way) }
-    expect visitor.clerk.place == regular.haunt
-
-    // The clerk talks without a pause through five o'clock, when the evening's changes begin.
-    while visitor.clerk.refusal("talk") is none {
-      due = due_remark(visitor.clerk)
-      expect visitor.enter("talk") == due
-      if not (16 * 60 + 30 <= visitor.clerk.minute <= 17 * 60) { _ = visitor.enter("sit") }
-    }
-  }
+test "the day after the gale, the pond is described without Wilf" {
+  var story = after_the_gale()
+  _ = play(edit story, "n, e, {detour}, {long_way_to_bed}")
+  answer = play(edit story, "n, e, look")
+  expect answer.contains("ducks who expect little. North is") and not answer.contains("Wilf")
+  expect answer.ends_with("[Day 9, 8:39 am, at the pond]")
 }
 
 // The text names the regular who can be talked to here, if there is one, and nobody else.
@@ -76,14 +41,8 @@ fn check_company(clerk: Clerk, text: Str) {
 test "on every day, a place's description has its regular just when they are there" {
   start = newcomer(each(1..=20))
   for place in Place.all {
-    var visitor = copy start
-    if not visitor.can_reach(place) { continue }
-    for way in way_to(place).words() {
-      arrival = visitor.enter(way)
-      check_company(visitor.clerk, arrival)
-    }
-
-    expect visitor.clerk.place == place
+    var visitor = start.visiting(place) else continue
+    if place != :home { check_company(visitor.clerk, visitor.arrival) }
     while visitor.clerk.refusal("look") is none {
       clerk = visitor.clerk
       check_company(clerk, visitor.enter("look"))
@@ -105,8 +64,7 @@ test "on every day, coming back to a place doesn't bring back a regular who is a
 
 test "the bee is in the rose walk until day 9, and then there's a bare stem" {
   day = each(8, 9, 20)
-  var visitor = newcomer(day)
-  for way in way_to(:rose_walk).words() { _ = visitor.enter(way) }
+  var visitor = newcomer(day).visiting(:rose_walk) else panic("only the footbridge is ever shut")
   expect visitor.enter("sit")
     == "You sit for a while. "
       + if day == 8 {
@@ -117,11 +75,10 @@ test "the bee is in the rose walk until day 9, and then there's a bare stem" {
 }
 
 test "on the last day, the office is seen from its step" {
-  var visitor = newcomer(20)
-  for way in way_to(:kiosk).words() { _ = visitor.enter(way) }
+  var visitor = newcomer(20).visiting(:office) else panic("only the footbridge is ever shut")
   sight = "Harker & Lyle, Marine Assurance, have gone. The door is locked, and there is a pale"
     + " square where the brass plate was. South is the kiosk."
-  expect visitor.enter("north") == sight and visitor.enter("look") == sight
+  expect visitor.arrival == sight and visitor.enter("look") == sight
   expect visitor.enter("sit")
     == "You sit for a while. The step is cold, and nobody writes down how long you stay."
 }
@@ -147,18 +104,11 @@ fn scenery(take visitor: Visitor) -> Text {
   "{sentences.join(". ")}. {visitor.enter("sit")}"
 }
 
-fn visiting(place: Place, day: Int) -> Visitor? {
-  var visitor = newcomer(day)
-  if not visitor.can_reach(place) { return none }
-  for way in way_to(place).words() { _ = visitor.enter(way) }
-  visitor
-}
-
 test "on every day, a place is as it was on the first, but for what the story has taken away" {
   place = each(Place.all)
-  at_first = scenery(visiting(place, 1) else panic("nothing is shut on the first day"))
+  at_first = scenery(newcomer(1).visiting(place) else panic("nothing is shut on the first day"))
   for day in 2..=20 {
-    visitor = visiting(place, day) else continue
+    visitor = newcomer(day).visiting(place) else continue
     today = scenery(visitor)
     if is_stripped(visitor.clerk) {
       expect ["bee ", "flowers", "stool", "stove", "clock"].filter(word => today.contains(word))
