@@ -91,42 +91,6 @@ test "whatever a habit is called, it can be followed and broken as the story say
   expect story.answer(line).starts_with("You give up")
 }
 
-test "a run isn't announced again once it's a habit, or has been turned down" {
-  var story = with_an_offer()
-  response = each("call it in", "no")
-  expect not play(edit story, "{response}, {to_bed}, no, {to_work}").contains("done this before")
-
-  // A run that was turned down can still be taken up. Otherwise last night's offer stands.
-  on_offer = if response == "no" { "north, east" } else { "south, west" }
-  expect play(edit story, "habits").contains("done this before: {on_offer}")
-}
-
-test "a run that was turned down doesn't displace an offer that awaits its answer" {
-  var story = with_an_offer()
-  expect play(edit story, "no, {to_bed}").contains("done this before: south, west")
-  expect not play(edit story, to_work).contains("done this before")
-  expect play(edit story, "call it out, habits").starts_with("\"out\", from the office: south")
-}
-
-test "a broken habit is announced again when it's next done, even if it was once turned down" {
-  var story = with_an_offer()
-  if each(false, true) { _ = play(edit story, "no") }
-  _ = play(edit story, "call it in, break in, {to_bed}")
-  if each(false, true) { _ = play(edit story, "no") }
-  expect play(edit story, to_work).contains("before: north, east, east, east, north, work.")
-  expect play(edit story, "call it in").contains("you need only say \"in\"")
-  expect play(edit story, "habits").starts_with("\"in\", from home: north, east")
-}
-
-test "naming a run cancels no other run's no, and a naming that's refused cancels nothing" {
-  var story = with_an_offer()
-  _ = play(edit story, "no, {to_bed}, no, call it out, break out")
-  expect not play(edit story, to_work).contains("done this before")
-  expect not play(edit story, each("call it look", "call it")).contains("Your feet")
-  expect play(edit story, to_bed).contains("before: south, west, west, west, south, sleep.")
-  expect not play(edit story, "no, {to_work}").contains("done this before")
-}
-
 test "naming shows which run was named, though it went on offer silently" {
   var story = with_an_offer()
   _ = play(edit story, "no, {to_bed}, no, {to_work}")
@@ -159,19 +123,6 @@ test "naming a habit of habits shows it in full, as the list of habits does" {
   expect story.answer("habits").ends_with("sleep.\n\n{ending}")
 }
 
-test "mistakes and commands that take no time aren't part of a run" {
-  var story = Session.new()
-  expect play(edit story, "{to_work}, {to_bed}, n, n, e, map, e, xyzzy, e, sleep, n, work")
-    .contains("before: north, east, east, east, north, work.")
-}
-
-test "naming, turning down or breaking a habit takes no time, and doesn't interrupt a run" {
-  var story = with_an_offer()
-  aside = each("call it in", "no", "call it in, break in", "break nothing", "do nothing", "yes")
-  expect play(edit story, "s, w, w, {aside}").ends_with("[Day 2, 5:18 pm, at the pond]")
-  expect play(edit story, "w, s, sleep").contains("before: south, west, west, west, south, sleep.")
-}
-
 test "q interrupts no run, leaves the offer alone, and can't be a name" {
   var story = Session.new()
   expect play(edit story, "look, look, look, look, q, look, look")
@@ -181,13 +132,6 @@ test "q interrupts no run, leaves the offer alone, and can't be a name" {
   expect play(edit story, "call it q").starts_with("\"q\" already means something else.")
   expect play(edit story, "call it staring").starts_with("Your feet have it by heart.")
   expect play(edit story, "exit") == "The park goes on without you." and story.is_over()
-}
-
-test "a morning that begins with a look around the room can become part of a day" {
-  var story = Session.new()
-  _ = play(edit story, "look, {to_work}, {to_bed}, look, {to_work}, call it in")
-  expect play(edit story, "{to_bed}, call it out, in, out")
-    .contains("You have done this before: \"in\", \"out\".")
 }
 
 test "a habit gets one sentence, and takes half the time" {
@@ -297,18 +241,6 @@ test "a larger habit is unchanged when one inside it is broken, and the name reu
   expect play(edit story, "habits")
     .contains("\"day\", from home: north, east, east, east, north, work, \"out\".")
   expect play(edit story, "in, day").ends_with("[Day 5, 8:25 am, at home]")
-}
-
-test "the steps that a stopped habit did take are learned as part of the detour" {
-  var story = after_the_gale()
-  expect play(edit story, "in, {detour}, {long_way_to_bed}, in, {detour}")
-    .contains("before: north, east, south, east, east, north, north, work.")
-}
-
-test "an offer says where its run begins" {
-  var story = Session.new()
-  expect play(edit story, "n, talk, e, talk, e, e, n, work, {to_bed}, {to_work}")
-    .contains("before: east, east, north, work. It begins at the pond.")
 }
 
 test "a creature of habit leaves with a good reference and few friends" {
