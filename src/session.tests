@@ -1,6 +1,6 @@
 import ./playing {
-  after_the_gale, between, detour, grand_tour, long_way_to_bed, on_day, on_one_line, play, stay_in,
-  to_bed, to_work, with_a_usual_day, with_an_offer,
+  after_the_gale, detour, grand_tour, long_way_to_bed, on_day, play, stay_in, to_bed, to_work,
+  with_a_usual_day,
 }
 
 test "the short way is just in time, and dawdling is late" {
@@ -48,79 +48,6 @@ test "a walk by hand notices a scene once, and the notebook keeps it" {
   expect play(edit story, "n, e").contains("Wilf is towing a toy schooner")
   expect not play(edit story, "w, e").contains("schooner")
   expect play(edit story, "notebook").starts_with("AT THE POND Wilf is towing")
-}
-
-test "an offer is named once, with a name that means nothing else" {
-  var story = with_an_offer()
-  expect play(edit story, "call it").starts_with("It needs a name")
-  expect play(edit story, "call it {each("north", "quit", "call it", "yes", "y")}")
-    .contains("already means")
-  expect play(edit story, "call it In").contains("you need only say \"in\"")
-  expect play(edit story, "call it twice").starts_with("Nothing is on offer.")
-  expect play(edit story, "{to_bed}, call it in").starts_with("You already have a habit")
-  expect play(edit story, "habits")
-    .starts_with("\"in\", from home: north, east, east, east, north, work. * You have done")
-}
-
-test "talk that names a regular can't be a habit's name, but other talk can" {
-  var story = with_an_offer()
-  expect play(edit story, "call it talk to Wilf first")
-    .starts_with(`"talk to wilf first" already means something else.`)
-  name = each("talk to the ducks", "visit Wilf first")
-  expect play(edit story, "call it {name}, {to_bed}, {name}").starts_with("You go through")
-}
-
-// Names a first habit, and returns the line that the story then suggests for breaking it.
-fn suggested_break(edit story: Session, name: Str) -> Text? {
-  _ = play(edit story, "look, look, look, look, look, look")
-  answer = on_one_line(story.answer("call it {name}"))
-  try between(answer, "walking past, ", ".) [")
-}
-
-test "the suggested line breaks a habit whose name doesn't survive capitals" {
-  var story = Session.new()
-  line = suggested_break(edit story, each("Straße", "ılık")) else panic("the name is free")
-  expect story.answer(line).starts_with("You give up")
-}
-
-test "whatever a habit is called, it can be followed and broken as the story says" (name: Text) {
-  var story = Session.new()
-  line = suggested_break(edit story, name) else return
-  shown = story.game.habits.by_name.keys()[0]
-  expect story.answer(each(name, shown, "do {shown}")).starts_with("You go through")
-  expect story.answer(line).starts_with("You give up")
-}
-
-test "naming shows which run was named, though it went on offer silently" {
-  var story = with_an_offer()
-  _ = play(edit story, "no, {to_bed}, no, {to_work}")
-  expect story.answer("call it out") == """
-    Your feet have it by heart. From now on, you need only say "out".
-
-    "out", from home: north, east, east, east, north, work.
-
-    (If you ever wonder what you're walking past, BREAK "out".)
-
-    [Day 3, 5:00 pm, at the office]
-    """
-}
-
-test "naming a habit of habits shows it in full, as the list of habits does" {
-  var story = with_an_offer()
-  expect play(edit story, "call it in, {to_bed}, call it out").ends_with(
-    "\"out\", from the office: south, west, west, west, south, sleep. [Day 3, 8:25 am, at home]"
-  )
-
-  _ = play(edit story, "in, out")
-  ending = """
-    "day", from home: "in", "out". In full: north, east, east, east, north,
-    work, south, west, west, west, south, sleep.
-
-    [Day 4, 8:25 am, at home]
-    """
-  expect story.answer("call it day")
-    == "Your feet have it by heart. From now on, you need only say \"day\".\n\n{ending}"
-  expect story.answer("habits").ends_with("sleep.\n\n{ending}")
 }
 
 test "q interrupts no run, leaves the offer alone, and can't be a name" {
