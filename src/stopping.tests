@@ -1,7 +1,7 @@
-// Each reason that can stop a habit, in the words that the player reads. The fallen tree and the
-// wrong starting place are in session.tests.
+// Each reason that can stop a habit, in the words that the player reads.
 import ./playing {
-  on_day, play, posting, stay_in, to_bed, to_work, with_a_postal_round, with_both_crossings,
+  after_the_gale, on_day, play, posting, stay_in, to_bed, to_work, with_a_postal_round,
+  with_a_usual_day, with_both_crossings,
 }
 import ./session { Session }
 
@@ -15,6 +15,22 @@ fn stop_in(edit story: Session, lines: Str) -> Text {
   answer = play(edit story, lines)
   rest = answer.cut_text(" stops at ").1 else return answer
   "{rest.cut('.').0}. [{answer.cut_last('[').1 else ""}"
+}
+
+test "a habit stops at the fallen tree, says why, and the clerk looks up" {
+  var story = after_the_gale()
+  answer = play(edit story, "day")
+  expect answer.contains("\"day\" stops at step 3 of 12 (east): a fallen alder has shut")
+  expect answer.contains("The gale has taken the schooner") and not answer.contains("Abbot")
+  expect answer.ends_with("[Day 8, 8:31 am, at the pond]")
+}
+
+test "a habit doesn't begin in the wrong place" {
+  var story = with_a_usual_day()
+  expect play(edit story, "n, e, in")
+    == "\"in\" stops at step 1 of 6 (north): it begins at home, and you aren't there."
+      + " (An errand at the pond: Wilf has a letter for Mrs Pell, at the kiosk. TAKE it, and GIVE"
+      + " it before noon.) [Day 4, 8:37 am, at the pond]"
 }
 
 test "dusk lets a habit go on only while it leads home" {
