@@ -1,5 +1,8 @@
+// Noticing changes, and the notebook.
 import ./calendar { evening, morning }
 import ./drama { Trace }
+import ./playing { play, with_a_usual_day }
+import ./session { Session }
 
 fn awaiting(trace: Trace) -> Attention {
   Attention.new([Change { place: :pond, begins: evening(3), scene: "scene", trace, remark: "" }])
@@ -25,4 +28,18 @@ test "on a later day there's only the trace, while it lasts" {
   expect lasting.glance(:pond, evening(day)) == "trace"
   expect fading.glance(:pond, evening(day)) == if day <= 6 { "trace" } else { "" }
   expect fleeting.glance(:pond, morning(day)) == ""
+}
+
+test "a walk by hand notices a scene once, and the notebook keeps it" {
+  var story = Session.new()
+  expect play(edit story, "notebook").starts_with("You haven't noticed anything yet.")
+  expect play(edit story, "n, e").contains("Wilf is towing a toy schooner")
+  expect not play(edit story, "w, e").contains("schooner")
+  expect play(edit story, "notebook").starts_with("AT THE POND Wilf is towing")
+}
+
+test "a scene that a habit passed over is found later by its trace" {
+  var story = with_a_usual_day()
+  expect not play(edit story, "day, day").contains("saucer")
+  expect play(edit story, "n").contains("There is a saucer behind the water butt")
 }

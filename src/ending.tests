@@ -1,6 +1,44 @@
+// When the story ends, and what its last page says. session.tests has `quit`.
 import ./dramas/cat
-import ./playing { between, on_day, play, stay_in, to_bed, to_work }
+import ./playing {
+  after_the_gale, between, detour, grand_tour, on_day, play, stay_in, to_bed, to_work,
+}
 import ./session { Session }
+
+test "the story is over after twenty days" {
+  var story = on_day(20)
+  expect not story.is_over()
+  _ = play(edit story, "sleep")
+  expect story.is_over()
+}
+
+test "a creature of habit leaves with a good reference and few friends" {
+  var story = after_the_gale()
+  long_day = "in, {detour}, out, s, w, w, n, w, s, sleep"
+  _ = play(edit story, "{long_day}, {long_day}, {long_day}")
+  expect play(edit story, "day, ".repeat(9) + "day").contains("(work): Harker & Lyle have moved")
+
+  answer = play(edit story, "out")
+  expect story.is_over() and answer.ends_with("THE END")
+  expect answer.contains("One could set a clock by this clerk")
+  expect not answer.contains("Mr Abbot") and not answer.contains("GERANIUM")
+}
+
+test "a clerk who never goes out is a stranger to everyone" {
+  var story = on_day(20)
+  answer = play(edit story, "sleep")
+  expect answer.contains("One of them moves to let you by.")
+  expect answer.contains("Minutes saved, 0. Errands run, 0. Things noticed, 0.")
+  expect answer.contains("Still there, for anyone who looks, 13. Gone without trace, 27.")
+}
+
+test "everything can be seen by someone who goes everywhere" {
+  var story = Session.new(), answer = ""
+  for _ in 0..20 { answer = play(edit story, grand_tour) }
+
+  expect answer.contains("Things noticed, 40.") and answer.contains("Gone without trace, 0.")
+  expect answer.contains("Mr Abbot opens both halves") and answer.contains("GERANIUM")
+}
 
 // On the other days the clerk is a minute late, or stays at home if the footbridge is shut.
 fn reference_after(punctual_days: Int) -> Text? {

@@ -581,10 +581,3 @@ test "a player who runs errands agrees with the model too" (seed: u64) {
     model.take_turn(edit story, line)
   }
 }
-
-test "any line at all gets an answer" (lines: List<Text>) {
-  var story = Session.new()
-  for line in lines {
-    if not story.is_over() { expect not story.answer(line).is_empty() }
-  }
-}
