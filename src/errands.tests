@@ -236,6 +236,18 @@ test "Mr Sokol's round stops on the day of the funeral, in front of his outcome"
   )
 }
 
+test "one habit can run two errands, and earn both of their outcomes" {
+  var story = on_day(13)
+  both = "n, take, e, s, e, e, give, w, take, w, n, e, give, e, n, work"
+  _ = play(edit story, "{both}, {to_bed}, {both}, call it both, {to_bed}")
+  expect play(edit story, "both").ends_with("work done. [Day 15, 5:00 pm, at the office]")
+  expect play(edit story, "{to_bed}, n").contains(
+    "CLERKS MAY WALK ON THE GRASS. (An errand at the lodge: Mr Abbot has a handbill for Mr Finch,"
+  )
+  expect play(edit story, "e, s, e")
+    .ends_with("has been cut to your measure. [Day 16, 8:49 am, at the chess tables]")
+}
+
 test "with habits for the walking, a clerk can earn every outcome and the best reference" {
   var story = Session.new()
   lines = """

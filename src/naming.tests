@@ -130,6 +130,15 @@ test "a run is named after where it ends, though the clerk had turned off it" {
     .ends_with("12 minutes later. [Day 1, 10:27 am, at the chess tables]")
 }
 
+test "a run that doubles back is named after where it ends too" {
+  var story = Session.new()
+  lap = "n, look, e, talk, n, s, s"
+  expect play(edit story, "{lap}, sit, n, w, s, {lap}, look, yes")
+    .contains(`"bandstand", from home: north, look, east, talk, north, south, south.`)
+  expect play(edit story, "n, w, s, bandstand")
+    .ends_with("at the bandstand 18 minutes later. [Day 1, 10:53 am, at the bandstand]")
+}
+
 test "an offer can be taken up later and elsewhere, and the habit broken" {
   var story = with_an_offer()
   expect play(edit story, "s, w, call it").starts_with("It needs a name")
@@ -183,6 +192,12 @@ test "yes never takes the name of a habit that the clerk has, and the offer stan
   expect play(edit story, "habits") == listing
   expect play(edit story, each("call it post", "break office, yes"))
     .contains("from home: north, east, take, east, east, give, north, work.")
+}
+
+test "a run that yes couldn't name can be called something else, and followed" {
+  var story = with_office_taken("yes")
+  expect play(edit story, "yes, call it post, home, post")
+    .ends_with("with the day's work done. [Day 5, 5:00 pm, at the office]")
 }
 
 test "a yes that's refused doesn't end a no" {

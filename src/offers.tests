@@ -118,3 +118,13 @@ test "two working days join, but a day and a half doesn't" {
     expect not play(edit story, line).contains("done this before")
   }
 }
+
+test "a day and a half is offered if its sleep is in the middle of a line" {
+  var story = with_a_usual_day()
+  _ = play(edit story, "day, day, call it two days, n, e, {detour}, out")
+  expect play(edit story, "two days").contains("a fallen alder has shut the footbridge")
+  expect play(edit story, detour).contains(
+    "done this before: north, east, east, east, north, work, south, west, west, west, south, sleep,"
+      + " north, east, south, east, east, north, north, work. It begins at home."
+  )
+}

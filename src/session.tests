@@ -8,6 +8,19 @@ test "any line at all gets an answer" (lines: List<Text>) {
   }
 }
 
+test "the map is printed as it's laid out, and a refused line takes no time" {
+  var story = Session.new()
+  status = "[Day 1, 8:25 am, at home]"
+  expect story.answer("map") == "{park.plan}\n\n{status}"
+  expect play(edit story, "break the usual") == "You have no habit called \"the usual\". {status}"
+  expect play(edit story, "w") == "You can't: no path goes that way. {status}"
+  expect play(edit story, "talk") == "You can't: there's nobody here with time to talk. {status}"
+  expect play(edit story, "sleep")
+    == "You can't: you have never in your life slept before five o'clock. {status}"
+  expect play(edit story, "work") == "You can't: you only do that at the office. {status}"
+  expect play(edit story, "eat bun") == "You can't: you have no bun. {status}"
+}
+
 // The line, and every other that adds a key to it, or leaves out or changes one.
 fn slips(line: Str) -> List<Text> {
   var lines = List<Text>()

@@ -129,6 +129,7 @@ test "a habit of a working day and two idle ones stops at the end of the story" 
     "stops at step 70 of 126 (north): there are no more mornings on this side of the river."
   )
   expect story.is_over() and answer.ends_with("THE END")
+  expect answer.contains("Things noticed, 6. Still there, for anyone who looks, 13.")
   expect not answer.contains("It's the last day")  // It began on day 19, but it's too late to warn.
 }
 

@@ -1,7 +1,7 @@
 // Who is talked to, and what they say.
 import ./dramas
 import ./plain_clerk { Clerk }
-import ./playing { on_one_line, play, stay_in }
+import ./playing { on_day, on_one_line, play, reply, stay_in, to_bed }
 import ./regulars { Regular }
 import ./session { Session }
 import ./visitors { newcomer }
@@ -43,6 +43,17 @@ test "on the first morning, Edie doesn't speak of that evening" {
   expect play(edit story, "n, e, s, talk")
     == `"I'm not stopping," says Edie. "I'm only resting the basket."`
       + " [Day 1, 8:47 am, at the bandstand]"
+}
+
+test "Mrs Pell says nothing while she's away, and then tells how it went" {
+  var story = on_day(13)
+  expect play(edit story, "n, e, e, e, {each("talk", "buy bun")}")
+    == "You can't: Mrs Pell isn't here today. [Day 13, 8:49 am, at the kiosk]"
+  _ = play(edit story, "n, work, {to_bed}")
+  stay_in(edit story, 2)
+  expect reply(edit story, "n, e, e, e, talk")
+    == `"I had it all ready, what I'd say," says Mrs Pell. "And she opened the door and said, Oh`
+      + ` good, hold this."`
 }
 
 // What the regular here has to say: their remark on the latest change that has begun, if any has.
