@@ -405,6 +405,18 @@ fn Model.take_turn(edit self, edit story: Session, line: Str) {
   if story.is_over() { @check_ending(answer) }
 }
 
+// One story, with the model beside it.
+type Playthrough { story: Session, model: Model = Model {}, rng: random.Rng }
+
+fn Playthrough.new(seed: u64) -> Playthrough {
+  Playthrough { story: Session.new(), rng: random.new(seed) }
+}
+
+// Types the lines that the player chooses, until the story is over.
+fn Playthrough.play_out(take self, player: fn(Model, edit random.Rng) -> Text) {
+  while not @story.is_over() { @model.take_turn(edit @story, player(@model, edit @rng)) }
+}
+
 const names: List<Text> = ["alpha", "beta", "gamma", "delta", "epsilon", "zeta", "eta", "theta"]
 
 const whims: List<Text> = [
@@ -421,9 +433,9 @@ table toward_work(place: Place, is_bridge_shut: Bool) -> Str {
 }
 
 // The player mostly keeps to a routine, or there would be nothing repeated to find.
-fn Model.next_line(self, edit rng: random.Rng) -> Text {
+fn routine_line(model: Model, edit rng: random.Rng) -> Text {
   name = names[rng.below(names.size)]
-  fitting = @habits.keys().filter(known => @habits[known][0].from == @clerk.place)
+  fitting = model.habits.keys().filter(known => model.habits[known][0].from == model.clerk.place)
   match rng.below(40) {
     0 => "break {name}"
     1 => "do {name}"
@@ -431,15 +443,14 @@ fn Model.next_line(self, edit rng: random.Rng) -> Text {
     6..=10 => "call it {name}"
     11..=25 if rng.choice(fitting) is some(habit) => "do {habit}"
     26 => "no"
-    _ if @clerk.minute < 17 * 60 and @clerk.day < 20 =>
-      toward_work(@clerk.place, @clerk.is_bridge_shut())
-    else => @clerk.toward_bed()
+    _ if model.clerk.minute < 17 * 60 and model.clerk.day < 20 =>
+      toward_work(model.clerk.place, model.clerk.is_bridge_shut())
+    else => model.clerk.toward_bed()
   }
 }
 
 test "what is printed agrees with a plain model" (seed: u64) {
-  var story = Session.new(), model = Model {}, rng = random.new(seed)
-  while not story.is_over() { model.take_turn(edit story, model.next_line(edit rng)) }
+  Playthrough(seed).play_out(routine_line)
 }
 
 // With these, habits come to hold buns, talk and long sits, and so are stopped for more reasons.
@@ -452,17 +463,18 @@ table indulgence(place: Place) -> Str {
 }
 
 test "a player with regular indulgences agrees with the model too" (seed: u64) {
-  var story = Session.new(), model = Model {}, rng = random.new(seed)
-  haunts = Place.all.filter(_ => rng.below(3) > 0)
-  while not story.is_over() {
-    from = model.clerk.place
-    model.take_turn(edit story, model.next_line(edit rng))
-
-    to = model.clerk.place
-    if to != from and haunts.has(to) and not story.is_over() {
-      model.take_turn(edit story, indulgence(to))
+  var playthrough = Playthrough(seed), last_place = Place.home
+  haunts = Place.all.filter(_ => playthrough.rng.below(3) > 0)
+  playthrough.play_out((model, edit rng) => {
+    place = model.clerk.place
+    has_arrived = place != last_place
+    last_place = place
+    if has_arrived and haunts.has(place) {
+      indulgence(place)
+    } else {
+      routine_line(model, edit rng)
     }
-  }
+  })
 }
 
 // With just two names, a naming is often refused, and a habit is soon broken.
@@ -471,16 +483,13 @@ const second_thoughts: List<Text> = [
 ]
 
 test "a player who often thinks again agrees with the model too" (seed: u64) {
-  var story = Session.new(), model = Model {}, rng = random.new(seed)
-  while not story.is_over() {
-    line = if model.offer is not none and rng.below(2) == 0 {
+  Playthrough(seed).play_out((model, edit rng) => {
+    if model.offer is not none and rng.below(2) == 0 {
       second_thoughts[rng.below(second_thoughts.size)]
     } else {
-      model.next_line(edit rng)
+      routine_line(model, edit rng)
     }
-
-    model.take_turn(edit story, line)
-  }
+  })
 }
 
 // The clerk's names often clash, with each other and with those that the player chooses.
@@ -489,16 +498,11 @@ const agreements: List<Text> = [
 ]
 
 test "a player who mostly says yes agrees with the model too" (seed: u64) {
-  var story = Session.new(), model = Model {}, rng = random.new(seed)
-  while not story.is_over() {
-    line = match rng.below(20) {
-      0..=4 => agreements[rng.below(agreements.size)]
-      5 if rng.choice(model.habits.keys()) is some(name) => "break {name}"
-      else => model.next_line(edit rng)
-    }
-
-    model.take_turn(edit story, line)
-  }
+  Playthrough(seed).play_out((model, edit rng) => match rng.below(20) {
+    0..=4 => agreements[rng.below(agreements.size)]
+    5 if rng.choice(model.habits.keys()) is some(name) => "break {name}"
+    else => routine_line(model, edit rng)
+  })
 }
 
 // This teaches both crossings, a whole day and a stroll before bed.
@@ -510,27 +514,28 @@ const apprenticeship = """
   """
 
 test "a player whose habits run into the night agrees with the model too" (seed: u64) {
-  var story = Session.new(), model = Model {}, rng = random.new(seed)
-  for line in apprenticeship.split(',') { model.take_turn(edit story, line.trim()) }
-  expect model.habits.keys() == ["in", "back", "stroll", "out", "day"]
+  var playthrough = Playthrough(seed)
+  for line in apprenticeship.split(',') {
+    playthrough.model.take_turn(edit playthrough.story, line.trim())
+  }
 
-  while not story.is_over() {
+  expect playthrough.model.habits.keys() == ["in", "back", "stroll", "out", "day"]
+
+  playthrough.play_out((model, edit rng) => {
     is_evening = model.clerk.minute >= 17 * 60
     fitting = model.habits.keys().filter(name => {
       moves = model.habits[name]
       moves[0].from == model.clerk.place and moves.any(move => move.command == "work") != is_evening
     })
 
-    line = if model.unanswered is not none and rng.below(2) == 0 {
+    if model.unanswered is not none and rng.below(2) == 0 {
       "call it {names[rng.below(names.size)]}"
     } else if rng.below(8) > 0 and rng.choice(fitting) is some(habit) {
       "do {habit}"
     } else {
-      model.next_line(edit rng)
+      routine_line(model, edit rng)
     }
-
-    model.take_turn(edit story, line)
-  }
+  })
 }
 
 // The first step of a shortest way.
@@ -562,22 +567,19 @@ fn errand_line(clerk: Clerk) -> Text? {
 }
 
 test "a player who runs errands agrees with the model too" (seed: u64) {
-  var story = Session.new(), model = Model {}, rng = random.new(seed)
-  while not story.is_over() {
+  Playthrough(seed).play_out((model, edit rng) => {
     has_habit_to_try = model.habits.any((_, moves) => {
       moves[0].from == model.clerk.place and moves.any(move => move.command is "take" | "give")
     })
 
-    line = if model.unanswered is not none and rng.below(4) == 0 {
+    if model.unanswered is not none and rng.below(4) == 0 {
       "call it {names[rng.below(names.size)]}"
     } else if not has_habit_to_try
         and rng.below(20) > 0
         and errand_line(model.clerk) is some(step) {
       step
     } else {
-      model.next_line(edit rng)
+      routine_line(model, edit rng)
     }
-
-    model.take_turn(edit story, line)
-  }
+  })
 }
