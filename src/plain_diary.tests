@@ -1,7 +1,12 @@
 // A plain model of which runs are offered, and when. It keeps every line, and tries every start.
 import ./park { Place }
+import ./plain_clerk { leads_to }
 
 pub data Move { from: Place, command: Text }
+
+pub fn Move.to(self) -> Place {
+  leads_to(@from, @command) else panic("the clerk walked where there's no path")
+}
 
 // What each typed line did. The lines before `first_free` were used up by an earlier offer.
 pub data Diary { lines: List<List<Move>> = [], first_free: Int = 0 }
