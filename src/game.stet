@@ -2,6 +2,7 @@
 import ./attention { Attention, Note }
 import ./drama { Change }
 import ./habits { Habits }
+import ./naming { Naming }
 import ./trail { Run, Trail, occurs_twice }
 import ./world { Command, Step, Stop, World }
 
@@ -182,17 +183,24 @@ pub fn Game.break_habit(edit self, name: Str) -> List<Note> {
   notes
 }
 
-pub fn Game.accept_offer(edit self, name: Str) {
-  claim succeeds == (old @habits.on_offer is not none and not (old @habits.by_name).has(name))
-  claim if succeeds {
-    @habits.by_name.get(name) == old @habits.on_offer and @habits.on_offer is none
+// Makes a habit of the run on offer, and returns its name.
+pub fn Game.name_offer(edit self, how: Naming) -> Text {
+  claim match old @habits.on_offer {
+    some(run) if how.asks_for(run) is some(name) and not (old @habits.by_name).has(name) =>
+      succeeds and result == name
+    else => fails
   }
 
+  claim if succeeds {
+    @habits.by_name.get(result) == old @habits.on_offer and @habits.on_offer is none
+  }
+
+  claim if succeeds { @habits.differs_only_in(result, old @habits) }
   claim if fails { identical(self, old self) }
-  claim @differs_only_in_habits(old self) and @habits.differs_only_in(name, old @habits)
+  claim @differs_only_in_habits(old self)
   claim @habits.still_declines_unnamed(old @habits)
 
-  @habits.accept(name)
+  @habits.name_offer(how)
 }
 
 pub fn Game.decline_offer(edit self) {

@@ -17,7 +17,7 @@ fn Game.implant(edit self, name: Str, lines: Str) {
   }
 
   _ = @habits.offer(Run { parts: [steps] })
-  @accept_offer(name)
+  _ = @name_offer(:typed(name))
 }
 
 test "a habit of several days can earn an outcome, and then be stopped in front of it" {

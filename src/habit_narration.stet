@@ -1,5 +1,6 @@
 // The words for habits.
-import ./habits { Habits, NamingError }
+import ./habits { Habits }
+import ./naming { NamingError }
 import ./narration
 import ./park { Place }
 import ./trail { Run }
@@ -15,14 +16,6 @@ fn outline(run: Run, known: Habits) -> Text {
 }
 
 fn start(run: Run) -> Place { run.steps()[0].from }
-
-// What the clerk calls a run, if the player only says yes to it.
-pub fn name_for(run: Run) -> Text {
-  steps = run.steps()
-  end = steps[steps.size - 1].to
-  name = end.title.trim_prefix("the ")
-  if end == start(run) { "{name} again" } else { name }
-}
 
 pub fn offer(run: Run, known: Habits) -> Text {
   how = if known.by_name.is_empty() {
@@ -79,7 +72,29 @@ pub fn interruption(name: Str, steps: [Step], stop: Stop) -> Text {
   "\"{name}\" stops at {step}: {narration.reason(stop.obstacle)}."
 }
 
-pub table naming_problem(error: NamingError) -> Str {
-  :nothing_offered => "Nothing is on offer. A habit begins as something that you've done twice."
-  :name_taken      => "You already have a habit of that name."
+pub fn named(name: Str, known: Habits) -> List<Text> {
+  var paragraphs: List<Text> = [
+    "Your feet have it by heart. From now on, you need only say \"{name}\".",
+    definition(name, known.by_name[name], known),
+  ]
+
+  if known.by_name.size == 1 {
+    paragraphs.push("(If you ever wonder what you're walking past, BREAK \"{name}\".)")
+  }
+
+  paragraphs
 }
+
+const name_taken = "You already have a habit of that name."
+
+pub fn naming_problem(error: NamingError) -> Text {
+  match error {
+    :nothing_offered => "Nothing is on offer. A habit begins as something that you've done twice."
+    :no_name => "It needs a name: CALL IT, and then whatever you like."
+    :name_has_a_meaning(name) => "\"{name}\" already means something else."
+    :typed_name_taken => name_taken
+    :clerks_name_taken(name) => "{name_taken} (It would be \"{name}\". CALL IT something else.)"
+  }
+}
+
+pub const declined = "You will go on doing it on purpose."

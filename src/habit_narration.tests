@@ -1,5 +1,3 @@
-import ./request
-
 // Idles at home until dusk, and sleeps.
 fn next_day(world: World) -> World {
   var next = world
@@ -24,11 +22,4 @@ test "after a night or two, a habit's sentence agrees with the clock at every mi
     expect blur("it", [], World.new(), now, 0).ends_with("at home {when}.")
     now = now.after(:look, :by_habit)
   }
-}
-
-test "between any two places, a run is named after its end, in words that aren't a command" {
-  (from, to) = (each(Place.all), each(Place.all))
-  name = name_for(Run { parts: [[Step { from, command: :look, to }]] })
-  expect name == to.name.replace("_", " ") + if from == to { " again" } else { "" }
-  expect request.is_free_name(name)
 }

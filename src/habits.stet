@@ -2,10 +2,9 @@
 //
 // A habit holds its own steps, and doesn't refer to the smaller habits that it was made of. So
 // nothing that becomes of those can change it.
+import ./naming { Naming, NamingError }
 import ./trail { Run }
 import ./world { Step }
-
-pub type NamingError = nothing_offered | name_taken
 
 pub type Habits {
   pub readonly by_name: Map<Text, Run> = Map(),
@@ -47,14 +46,22 @@ pub fn Habits.offer(edit self, run: Run) -> Run? {
   if is_declined { none } else { run }
 }
 
-pub fn Habits.accept(edit self, name: Str) {
+// Makes a habit of the run on offer, and returns its name.
+pub fn Habits.name_offer(edit self, how: Naming) -> Text {
   run = @on_offer else fail NamingError.nothing_offered
-  if @by_name.has(name) { fail NamingError.name_taken }
+  name = how.name_for(run)
+  if @by_name.has(name) {
+    fail match how {
+      :typed(_) => NamingError.typed_name_taken
+      :left_to_clerk => NamingError.clerks_name_taken(name)
+    }
+  }
 
   steps = run.steps()
   @declined.retain(other => other != steps)
   @by_name[name] = run
   @on_offer = none
+  name
 }
 
 // The run stays on offer, in case of second thoughts, but isn't announced until it's been named.

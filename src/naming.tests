@@ -1,8 +1,10 @@
 // Taking up an offer as a habit. spelling.tests has the names that only look the same.
+import ./park { Place }
 import ./playing {
   between, on_one_line, play, posting, to_bed, to_work, with_an_offer, with_both_crossings,
 }
 import ./session { Session }
+import ./world { Step }
 
 // ## With `call it`
 
@@ -119,6 +121,13 @@ test "the crossings become office and home, and the two together home again" {
   expect play(edit story, "yes").contains("you need only say \"home again\". {day} [Day 4")
   expect play(edit story, "home again").ends_with("the next morning. [Day 5, 8:25 am, at home]")
   expect play(edit story, "habits").contains(day)
+}
+
+test "between any two places, a run is named after its end, in words that aren't a command" {
+  (from, to) = (each(Place.all), each(Place.all))
+  name = clerks_name(Run { parts: [[Step { from, command: :look, to }]] })
+  expect name == to.name.replace("_", " ") + if from == to { " again" } else { "" }
+  expect request.is_free_name(name)
 }
 
 test "a run is named after where it ends, though the clerk had turned off it" {

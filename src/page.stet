@@ -12,6 +12,10 @@ pub fn Page.new() -> Page { Page {} }
 // Adds a paragraph, whose own line breaks don't matter.
 pub fn Page.say(edit self, text: Str) { @blocks.push(:prose(text.words().list().join(" "))) }
 
+pub fn Page.say_each(edit self, paragraphs: [Text]) {
+  for paragraph in paragraphs { @say(paragraph) }
+}
+
 // Adds lines that are already laid out.
 pub fn Page.show(edit self, text: Str) { @blocks.push(:verbatim(text)) }
 

@@ -8,9 +8,9 @@ import ./world { Command }
 pub type Request =
   | act(Command)
   | address(Regular, Command)
-  | accept(name: Text?)
-  | agree
-  | decline
+  | call_it(name: Text?)
+  | yes
+  | no
   | follow(name: Text)
   | give_up(name: Text)
   | habits
@@ -33,7 +33,7 @@ pub fn parse(line: Str) -> Request {
 fn parse_words(words: [Str]) -> Request {
   // The story isn't saved, so leaving it takes a whole word.
   claim (result == :quit) == (words is ["quit"] | ["exit"])
-  claim (result == :agree) == (words is ["yes"] | ["y"])
+  claim (result == :yes) == (words is ["yes"] | ["y"])
 
   // Talk goes to the first regular that it names, and no other line is addressed to anyone.
   spec is_talk = words is ["talk" | "speak" | "greet", ..]
@@ -50,11 +50,11 @@ fn parse_words(words: [Str]) -> Request {
     [] => :nothing
     ["talk" | "speak" | "greet", ..] if first_named(words[1..]) is some(regular) =>
       :address(regular, :talk)
-    ["call" | "name"] | ["call" | "name", "it" | "this" | "that"] => :accept(name: none)
-    ["call" | "name", "it" | "this" | "that", ..] => :accept(name: phrase(words[2..]))
-    ["call" | "name", ..] => :accept(name: phrase(words[1..]))
-    ["yes" | "y"] => :agree
-    ["no"] => :decline
+    ["call" | "name"] | ["call" | "name", "it" | "this" | "that"] => :call_it(name: none)
+    ["call" | "name", "it" | "this" | "that", ..] => :call_it(name: phrase(words[2..]))
+    ["call" | "name", ..] => :call_it(name: phrase(words[1..]))
+    ["yes" | "y"] => :yes
+    ["no"] => :no
     ["break", _, ..] => :give_up(name: phrase(words[1..]))
     ["habits" | "do" | "break"] => :habits
     ["pockets" | "inventory" | "i"] => :pockets
@@ -114,9 +114,9 @@ expect parse(each("give", "give it to Mrs Pell", "give up")) == :act(:give)
 expect parse(" ") == :nothing
 expect parse(each("go", "do go", "\"Go\"")) == :follow(name: "go")
 expect parse(each("talk to Mr. Abbot", "greet the keeper")) == :address(:abbot, :talk)
-expect parse(each("Call it \"The  Usual\".", "name the usual")) == :accept(name: "the usual")
-expect parse(each("call", "call it", "name that")) == :accept(name: none)
-expect parse(each("yes", "y", " Y. ", "Yes!")) == :agree
+expect parse(each("Call it \"The  Usual\".", "name the usual")) == :call_it(name: "the usual")
+expect parse(each("call", "call it", "name that")) == :call_it(name: none)
+expect parse(each("yes", "y", " Y. ", "Yes!")) == :yes
 expect parse("yes please") == :follow(name: "yes please")
 
 test "each regular is called by name or by role, before or after any other" {

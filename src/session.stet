@@ -5,6 +5,7 @@ import ./dramas
 import ./ending
 import ./game { Game, Outing }
 import ./habit_narration
+import ./naming { Naming }
 import ./narration
 import ./page { Page }
 import ./park { Place }
@@ -68,7 +69,7 @@ pub fn Session.answer(edit self, line: Str) -> Text {
     :address(_, _) => identical(@game, old @game)
     :follow(name) => (old @game.habits.by_name).has(name) or identical(@game, old @game)
     :give_up(_) => @game.took_no_step_since(old @game)
-    :accept(_) | :agree | :decline => @game.differs_only_in_habits(old @game)
+    :call_it(_) | :yes | :no => @game.differs_only_in_habits(old @game)
     :habits | :pockets | :notebook | :map | :help | :quit | :how_to_quit | :nothing =>
       identical(@game, old @game)
   }
@@ -83,23 +84,23 @@ pub fn Session.answer(edit self, line: Str) -> Text {
 
   // Only `no` silences a run, and that lasts just until the same run is named.
   claim match request.parse(line) {
-    :decline => @game.habits.has_declined_offer(old @game.habits)
-    :accept(_) | :agree => @game.habits.still_declines_unnamed(old @game.habits)
+    :no => @game.habits.has_declined_offer(old @game.habits)
+    :call_it(_) | :yes => @game.habits.still_declines_unnamed(old @game.habits)
     else => @game.habits.declined == old @game.habits.declined
   }
 
   // A new habit is the run that was on offer, under the name that was typed or that `yes` gives it.
   claim every name, habit in @game.habits.by_name {
-    is_named = request.parse(line) == :accept(name: name)
-      or (request.parse(line) == :agree and name == habit_narration.name_for(habit))
+    is_named = request.parse(line) == :call_it(name: name)
+      or (request.parse(line) == :yes and name == naming.clerks_name(habit))
     (old @game.habits.by_name).has(name) or (is_named and old @game.habits.on_offer == habit)
   }
 
   // `yes` takes up any offer, even after `no`, unless its name is taken. Then it changes nothing.
-  claim if request.parse(line) == :agree {
+  claim if request.parse(line) == :yes {
     match old @game.habits.on_offer {
-      some(run) if not (old @game.habits.by_name).has(habit_narration.name_for(run)) =>
-        @game.habits.by_name.get(habit_narration.name_for(run)) == run
+      some(run) if not (old @game.habits.by_name).has(naming.clerks_name(run)) =>
+        @game.habits.by_name.get(naming.clerks_name(run)) == run
           and @game.habits.on_offer is none
           and not @game.habits.declined.has(run.steps())
       else => identical(@game, old @game)
@@ -116,9 +117,9 @@ pub fn Session.answer(edit self, line: Str) -> Text {
     :act(command) => @act(command, edit page)
     :address(regular, command) if regular.haunt == @game.world.place => @act(command, edit page)
     :address(regular, _) => page.say("{regular.title} is usually {regular.haunt.whereabouts()}.")
-    :accept(name) => @accept(name, edit page)
-    :agree => @agree(edit page)
-    :decline => @decline(edit page)
+    :call_it(name) => @name_offer(:typed(name), edit page)
+    :yes => @name_offer(:left_to_clerk, edit page)
+    :no => @decline_offer(edit page)
     :follow(name) => @follow(name, edit page)
     :give_up(name) => @give_up(name, edit page)
     :habits => @list_habits(edit page)
@@ -135,7 +136,7 @@ pub fn Session.answer(edit self, line: Str) -> Text {
   }
 
   if @game.world.is_over() {
-    for paragraph in ending.paragraphs(@game.world, @game.attention) { page.say(paragraph) }
+    page.say_each(ending.paragraphs(@game.world, @game.attention))
   } else if not @has_quit {
     page.show(@status())
   }
@@ -196,44 +197,14 @@ fn Session.mention_errands(self, places: [Place], edit page: Page) {
   for errand in @game.world.open_errands(places) { page.say(narration.mention(errand)) }
 }
 
-fn Session.accept(edit self, chosen: Text?, edit page: Page) {
-  if @game.habits.on_offer is none {
-    return page.say(habit_narration.naming_problem(:nothing_offered))
-  }
-
-  name = chosen else return page.say("It needs a name: CALL IT, and then whatever you like.")
-  if not request.is_free_name(name) { return page.say("\"{name}\" already means something else.") }
-
-  @take_up(name, edit page)
+fn Session.name_offer(edit self, how: Naming, edit page: Page) {
+  name = @game.name_offer(how) catch e { return page.say(habit_narration.naming_problem(e)) }
+  page.say_each(habit_narration.named(name, @game.habits))
 }
 
-fn Session.agree(edit self, edit page: Page) {
-  run = @game.habits.on_offer else return page.say(habit_narration.naming_problem(:nothing_offered))
-  name = habit_narration.name_for(run)
-
-  // The player didn't type the name, so the usual refusal isn't enough by itself.
-  if @game.habits.by_name.has(name) {
-    problem = habit_narration.naming_problem(:name_taken)
-    return page.say("{problem} (It would be \"{name}\". CALL IT something else.)")
-  }
-
-  @take_up(name, edit page)
-}
-
-fn Session.take_up(edit self, name: Str, edit page: Page) {
-  @game.accept_offer(name) catch e { return page.say(habit_narration.naming_problem(e)) }
-  page.say("Your feet have it by heart. From now on, you need only say \"{name}\".")
-
-  known = @game.habits
-  page.say(habit_narration.definition(name, known.by_name[name], known))
-  if known.by_name.size == 1 {
-    page.say("(If you ever wonder what you're walking past, BREAK \"{name}\".)")
-  }
-}
-
-fn Session.decline(edit self, edit page: Page) {
+fn Session.decline_offer(edit self, edit page: Page) {
   @game.decline_offer() catch e { return page.say(habit_narration.naming_problem(e)) }
-  page.say("You will go on doing it on purpose.")
+  page.say(habit_narration.declined)
 }
 
 fn Session.give_up(edit self, name: Str, edit page: Page) {
@@ -251,7 +222,7 @@ fn Session.give_up(edit self, name: Str, edit page: Page) {
     page.say("If you have missed anything there, it has left no trace.")
   }
 
-  for paragraph in narration.by_place(notes) { page.say(paragraph) }
+  page.say_each(narration.by_place(notes))
   @mention_errands(route, edit page)
 }
 
@@ -265,5 +236,5 @@ fn Session.list_habits(self, edit page: Page) {
 fn Session.read_notebook(self, edit page: Page) {
   notes = @game.attention.notes
   if notes.is_empty() { page.say("You haven't noticed anything yet.") }
-  for paragraph in narration.by_place(notes) { page.say(paragraph) }
+  page.say_each(narration.by_place(notes))
 }

@@ -30,7 +30,7 @@ test "a name is composed, even where only its lower case can be" {
 }
 
 test "the Greek question mark composes to a semicolon, and is ignored like one" {
-  expect request.parse("call it why\u{37e}") == :accept(name: "why")
+  expect request.parse("call it why\u{37e}") == :call_it(name: "why")
 }
 
 test "accents and other lookalikes make different names" {
