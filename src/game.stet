@@ -3,6 +3,7 @@ import ./attention { Attention, Note }
 import ./drama { Change }
 import ./habits { Habits }
 import ./naming { Naming }
+import ./park { Place }
 import ./trail { Run, Trail, occurs_twice }
 import ./world { Command, Step, Stop, World }
 
@@ -29,8 +30,11 @@ pub type Game {
 // What there is to tell the player, besides what the clerk did.
 pub data News { notes: List<Note>, offer: Run? }
 
-// `steps` has all of the habit's steps, even if it was stopped.
-pub data Outing { steps: List<Step>, stop: Stop?, news: News }
+// `steps` has all of the habit's steps, and `taken` has those before any stop.
+pub data Outing { steps: List<Step>, taken: List<Step>, stop: Stop?, news: News }
+
+// Where a broken habit went, and what was waiting there.
+pub data Findings { route: List<Place>, notes: List<Note> }
 
 pub data UnknownHabit {}
 
@@ -115,7 +119,9 @@ pub fn Game.follow_habit(edit self, name: Str) -> Outing {
   claim if succeeds { (old @world).is_followed(result.steps, result.stop, @world) }
   claim if succeeds {
     taken = if result.stop is some(stop) { result.steps[..stop.at] } else { result.steps[..] }
-    @has_recorded(old self, taken, result.news.offer) and @has_offered_repeat(result.news.offer)
+    result.taken == taken
+      and @has_recorded(old self, taken, result.news.offer)
+      and @has_offered_repeat(result.news.offer)
   }
 
   claim if succeeds { @offers_as_announced(old self, result.news.offer) }
@@ -139,27 +145,29 @@ pub fn Game.follow_habit(edit self, name: Str) -> Outing {
   // This comes before the clerk looks up, since a habit can earn an outcome and then sleep on it.
   @attention = @attention.including(@world.outcomes())
   notes: List<Note> = if stop is none { [] } else { @look_up() }
-  offer = @record(steps[..stop?.at else steps.size])
-  Outing { steps, stop, news: News { notes, offer } }
+  taken = steps[..stop?.at else steps.size]
+  offer = @record(taken)
+  Outing { steps, taken, stop, news: News { notes, offer } }
 }
 
 // Gives a habit up, and pays attention to the whole of its route.
-pub fn Game.break_habit(edit self, name: Str) -> List<Note> {
+pub fn Game.break_habit(edit self, name: Str) -> Findings {
   claim succeeds == (old @habits.by_name).has(name)
   claim if fails { identical(self, old self) }
   claim @took_no_step_since(old self)
+  claim if succeeds { result.route == (old @habits.by_name)[name].places() }
   claim if succeeds {
-    (old @attention).reveals((old @habits.by_name)[name].places(), @world.time, result, @attention)
+    (old @attention).reveals(result.route, @world.time, result.notes, @attention)
   }
 
   // It never gives away what hasn't happened yet.
   claim if succeeds {
-    every note in result { note.change.begins <= @world.time }
+    every note in result.notes { note.change.begins <= @world.time }
   }
 
   // Nor what happened somewhere that the habit doesn't go.
   claim if succeeds and (old @habits.by_name).get(name) is some(habit) {
-    every note in result {
+    every note in result.notes {
       any step in habit.steps() {
         note.change.place == step.from or note.change.place == step.to
       }
@@ -178,9 +186,10 @@ pub fn Game.break_habit(edit self, name: Str) -> List<Note> {
   claim @habits.on_offer == old @habits.on_offer
 
   habit = @habits.by_name.get(name) else fail UnknownHabit {}
-  notes = @attention.notice(habit.places(), @world.time)
+  route = habit.places()
+  notes = @attention.notice(route, @world.time)
   @habits.forget(name)
-  notes
+  Findings { route, notes }
 }
 
 // Makes a habit of the run on offer, and returns its name.

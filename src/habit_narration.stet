@@ -1,4 +1,5 @@
-// The words for habits.
+// The words for habits: offering, listing, naming, following and breaking them.
+import ./attention { Note }
 import ./habits { Habits }
 import ./naming { NamingError }
 import ./narration
@@ -27,12 +28,46 @@ pub fn offer(run: Run, known: Habits) -> Text {
   "* You have done this before: {outline(run, known)}. It begins {start(run).whereabouts()}. {how}"
 }
 
-pub fn definition(name: Str, run: Run, known: Habits) -> Text {
+fn definition(name: Str, run: Run, known: Habits) -> Text {
   brief = outline(run, known)
   full = spelled_out(run.steps())
   expansion = if brief == full { "" } else { " In full: {full}." }
   "\"{name}\", from {start(run).title}: {brief}.{expansion}"
 }
+
+pub fn listing(known: Habits) -> List<Text> {
+  var paragraphs = known.by_name.map((name, run) => definition(name, run, known))
+  if paragraphs.is_empty() { paragraphs.push("You have no habits, that you know of.") }
+  if known.on_offer is some(run) { paragraphs.push(offer(run, known)) }
+  paragraphs
+}
+
+pub fn named(name: Str, known: Habits) -> List<Text> {
+  var paragraphs: List<Text> = [
+    "Your feet have it by heart. From now on, you need only say \"{name}\".",
+    definition(name, known.by_name[name], known),
+  ]
+
+  if known.by_name.size == 1 {
+    paragraphs.push("(If you ever wonder what you're walking past, BREAK \"{name}\".)")
+  }
+
+  paragraphs
+}
+
+const name_taken = "You already have a habit of that name."
+
+pub fn naming_problem(error: NamingError) -> Text {
+  match error {
+    :nothing_offered => "Nothing is on offer. A habit begins as something that you've done twice."
+    :no_name => "It needs a name: CALL IT, and then whatever you like."
+    :name_has_a_meaning(name) => "\"{name}\" already means something else."
+    :typed_name_taken => name_taken
+    :clerks_name_taken(name) => "{name_taken} (It would be \"{name}\". CALL IT something else.)"
+  }
+}
+
+pub const declined = "You will go on doing it on purpose."
 
 const preoccupations: List<Text> = [
   "thinking about carbon paper",
@@ -72,29 +107,18 @@ pub fn interruption(name: Str, steps: [Step], stop: Stop) -> Text {
   "\"{name}\" stops at {step}: {narration.reason(stop.obstacle)}."
 }
 
-pub fn named(name: Str, known: Habits) -> List<Text> {
+pub fn broken(name: Str, route: [Place], notes: [Note], world: World) -> List<Text> {
   var paragraphs: List<Text> = [
-    "Your feet have it by heart. From now on, you need only say \"{name}\".",
-    definition(name, known.by_name[name], known),
+    "You give up \"{name}\". For once you go over its ground in your mind, a yard at a time.",
   ]
 
-  if known.by_name.size == 1 {
-    paragraphs.push("(If you ever wonder what you're walking past, BREAK \"{name}\".)")
+  if route.any(place => world.is_shut(place)) {
+    paragraphs.push(narration.fallen_tree())
+  } else if notes.is_empty() {
+    paragraphs.push("If you have missed anything there, it has left no trace.")
   }
 
-  paragraphs
+  paragraphs + narration.by_place(notes)
 }
 
-const name_taken = "You already have a habit of that name."
-
-pub fn naming_problem(error: NamingError) -> Text {
-  match error {
-    :nothing_offered => "Nothing is on offer. A habit begins as something that you've done twice."
-    :no_name => "It needs a name: CALL IT, and then whatever you like."
-    :name_has_a_meaning(name) => "\"{name}\" already means something else."
-    :typed_name_taken => name_taken
-    :clerks_name_taken(name) => "{name_taken} (It would be \"{name}\". CALL IT something else.)"
-  }
-}
-
-pub const declined = "You will go on doing it on purpose."
+pub fn unknown(name: Str) -> Text { "You have no habit called \"{name}\"." }

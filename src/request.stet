@@ -12,7 +12,7 @@ pub type Request =
   | yes
   | no
   | follow(name: Text)
-  | give_up(name: Text)
+  | break_habit(name: Text)
   | habits
   | pockets
   | notebook
@@ -55,7 +55,7 @@ fn parse_words(words: [Str]) -> Request {
     ["call" | "name", ..] => :call_it(name: phrase(words[1..]))
     ["yes" | "y"] => :yes
     ["no"] => :no
-    ["break", _, ..] => :give_up(name: phrase(words[1..]))
+    ["break", _, ..] => :break_habit(name: phrase(words[1..]))
     ["habits" | "do" | "break"] => :habits
     ["pockets" | "inventory" | "i"] => :pockets
     ["notebook" | "notes" | "journal"] => :notebook

@@ -3,7 +3,7 @@ import ./attention { Note }
 import ./calendar { last_day }
 import ./dramas
 import ./ending
-import ./game { Game, Outing }
+import ./game { Findings, Game, Outing }
 import ./habit_narration
 import ./naming { Naming }
 import ./narration
@@ -68,7 +68,7 @@ pub fn Session.answer(edit self, line: Str) -> Text {
       @game.world == (old @game.world).after(command, :by_hand)
     :address(_, _) => identical(@game, old @game)
     :follow(name) => (old @game.habits.by_name).has(name) or identical(@game, old @game)
-    :give_up(_) => @game.took_no_step_since(old @game)
+    :break_habit(_) => @game.took_no_step_since(old @game)
     :call_it(_) | :yes | :no => @game.differs_only_in_habits(old @game)
     :habits | :pockets | :notebook | :map | :help | :quit | :how_to_quit | :nothing =>
       identical(@game, old @game)
@@ -109,7 +109,7 @@ pub fn Session.answer(edit self, line: Str) -> Text {
 
   // Whatever is typed, a habit keeps its commands until that very habit is broken.
   claim every name, habit in old @game.habits.by_name {
-    request.parse(line) == :give_up(name: name) or @game.habits.by_name.get(name) == habit
+    request.parse(line) == :break_habit(name: name) or @game.habits.by_name.get(name) == habit
   }
 
   var page = Page.new()
@@ -121,8 +121,8 @@ pub fn Session.answer(edit self, line: Str) -> Text {
     :yes => @name_offer(:left_to_clerk, edit page)
     :no => @decline_offer(edit page)
     :follow(name) => @follow(name, edit page)
-    :give_up(name) => @give_up(name, edit page)
-    :habits => @list_habits(edit page)
+    :break_habit(name) => @break_habit(name, edit page)
+    :habits => page.say_each(habit_narration.listing(@game.habits))
     :pockets => page.say(narration.pockets(@game.world))
     :notebook => @read_notebook(edit page)
     :map => page.show(park.plan)
@@ -168,11 +168,10 @@ fn Session.act(edit self, command: Command, edit page: Page) {
 
 fn Session.follow(edit self, name: Str, edit page: Page) {
   before = @game.world
-  Outing { steps, stop, news } = @game.follow_habit(name) catch game.UnknownHabit {} {
+  Outing { steps, taken, stop, news } = @game.follow_habit(name) catch game.UnknownHabit {} {
     return page.say("That isn't something you know how to do. (Try HELP.)")
   }
 
-  taken = steps[..stop?.at else steps.size]
   if not taken.is_empty() {
     page.say(habit_narration.blur(name, taken, before, @game.world, @habits_followed))
     @habits_followed += 1
@@ -207,30 +206,13 @@ fn Session.decline_offer(edit self, edit page: Page) {
   page.say(habit_narration.declined)
 }
 
-fn Session.give_up(edit self, name: Str, edit page: Page) {
-  route: List<Place> = @game.habits.by_name.get(name)?.places() else []
-  notes = @game.break_habit(name) catch game.UnknownHabit {} {
-    return page.say("You have no habit called \"{name}\".")
+fn Session.break_habit(edit self, name: Str, edit page: Page) {
+  Findings { route, notes } = @game.break_habit(name) catch game.UnknownHabit {} {
+    return page.say(habit_narration.unknown(name))
   }
 
-  page.say(
-    "You give up \"{name}\". For once you go over its ground in your mind, a yard at a time."
-  )
-  if route.any(place => @game.world.is_shut(place)) {
-    page.say(narration.fallen_tree())
-  } else if notes.is_empty() {
-    page.say("If you have missed anything there, it has left no trace.")
-  }
-
-  page.say_each(narration.by_place(notes))
+  page.say_each(habit_narration.broken(name, route, notes, @game.world))
   @mention_errands(route, edit page)
-}
-
-fn Session.list_habits(self, edit page: Page) {
-  known = @game.habits
-  if known.by_name.is_empty() { page.say("You have no habits, that you know of.") }
-  for name, run in known.by_name { page.say(habit_narration.definition(name, run, known)) }
-  if known.on_offer is some(run) { page.say(habit_narration.offer(run, known)) }
 }
 
 fn Session.read_notebook(self, edit page: Page) {
