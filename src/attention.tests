@@ -5,7 +5,7 @@ import ./playing { play, with_a_usual_day }
 import ./session { Session }
 
 fn awaiting(trace: Trace) -> Attention {
-  Attention.new([Change { place: :pond, begins: evening(3), scene: "scene", trace, remark: "" }])
+  Attention.new([Change { place: :pond, begins: evening(3), scene: "scene", trace }])
 }
 
 fn Attention.glance(edit self, place: Place, now: Time) -> Text {

@@ -10,10 +10,12 @@ pub data Change {
   begins: Time,
   scene: Text,  // This can be seen for the rest of that day.
   trace: Trace,
-  remark: Text,  // The regular says this, until the next change.
 }
 
-pub data Drama { small_talk: Text, changes: List<Change>, farewell: Text }
+// A change in a drama, and what its regular says from then until the next one.
+pub data Episode { change: Change, remark: Text? }
+
+pub data Drama { small_talk: Text, episodes: List<Episode>, farewell: Text }
 
 // What there is to see of this change, if anything.
 pub fn Change.sight(self, now: Time) -> Str? {
@@ -41,20 +43,23 @@ pub fn Change.shows(self, places: [Place], now: Time) -> Bool {
   places.has(@place) and @sight(now) is not none
 }
 
-// The most recent change that has begun.
-pub fn Drama.latest(self, now: Time) -> read Change? {
-  @changes.last_where(change => change.begins <= now)
+pub fn Drama.changes(self) -> List<Change> { @episodes.map(episode => episode.change) }
+
+// The most recent episode that has begun.
+pub fn Drama.latest(self, now: Time) -> read Episode? {
+  @episodes.last_where(episode => episode.change.begins <= now)
 }
 
 pub fn Drama.remark(self, now: Time) -> Str {
   // Nobody speaks of a change before it has happened.
   claim result == @small_talk
-    or any change in @changes { change.begins <= now and result == change.remark }
+    or any episode in @episodes { episode.change.begins <= now and episode.remark == result }
 
   // A change is spoken of from when it begins until a later one does.
-  claim every at, change in @changes {
-    if change.begins <= now and (every later in @changes[at + 1..] { now < later.begins }) {
-      result == change.remark
+  claim every at, episode in @episodes {
+    is_last_so_far = every later in @episodes[at + 1..] { now < later.change.begins }
+    if episode.change.begins <= now and is_last_so_far {
+      result == (episode.remark else @small_talk)
     }
   }
 

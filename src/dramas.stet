@@ -23,11 +23,11 @@ pub fn of(regular: Regular) -> read Drama {
   }
 }
 
-pub fn all_changes() -> List<Change> { Regular.all.flat_map(regular => of(regular).changes) }
+pub fn all_changes() -> List<Change> { Regular.all.flat_map(regular => of(regular).changes()) }
 
 test "a drama happens at its regular's haunt, in order, and its traces outlast their scenes" {
   regular = each(Regular.all)
-  changes = of(regular).changes
+  changes = of(regular).changes()
   for at, change in changes {
     expect change.place == regular.haunt
     expect at == 0 or changes[at - 1].begins.day < change.begins.day

@@ -25,7 +25,7 @@ pub fn paragraphs(world: World, attention: Attention) -> List<Text> {
 
 // A friend is someone whose drama the clerk has mostly seen, including how it came out.
 fn is_friend(regular: Regular, attention: Attention) -> Bool {
-  seen = dramas.of(regular).changes.map(change => not attention.waiting.has(change))
+  seen = dramas.of(regular).episodes.map(episode => not attention.waiting.has(episode.change))
   seen.last() == true and 2 * seen.count(was_seen => was_seen) > seen.size
 }
 

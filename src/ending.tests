@@ -63,7 +63,7 @@ test reference_after {
 
 // The clerk missed the changes that have a dot, in this regular's drama, and all of the others'.
 fn ending_after(regular: Regular, seen: Str) -> List<Text> {
-  changes = dramas.of(regular).changes
+  changes = dramas.of(regular).changes()
   expect changes.size == seen.size
   missed = dramas.all_changes()
     .filter(change => if changes.find(change) is some(at) { seen[at] == '.' } else { true })

@@ -25,7 +25,6 @@ pub fn Errand.outcome(self, deliveries: [Delivery]) -> Change? {
     begins: morning(earner.day + 1),
     scene: @outcome_text(),
     trace: :lasting(@outcome_text()),
-    remark: "",  // It's no part of a drama, so nobody speaks of it.
   }
 }
 

@@ -47,7 +47,7 @@ fn bearings(world: World) -> Text {
 pub fn second_look(world: World) -> Text? {
   drama = dramas.of(try regulars.at(world.place))
   latest = try drama.latest(world.time)
-  latest.sight(world.time)
+  latest.change.sight(world.time)
 }
 
 pub fn mention(errand: Errand) -> Text {

@@ -87,7 +87,7 @@ test "on the last day, the office is seen from its step" {
 fn is_stripped(clerk: Clerk) -> Bool {
   match clerk.place {
     :office => clerk.refusal("work") is some(reason) and reason.contains("the door is locked")
-    :rose_walk => dramas.of(:finch).changes.any(change => {
+    :rose_walk => dramas.of(:finch).changes().any(change => {
       change.scene.contains("has not left one rose") and change.begins.day <= clerk.day
     })
     else => false

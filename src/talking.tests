@@ -1,4 +1,6 @@
 // Who is talked to, and what they say.
+import ./calendar { Time }
+import ./drama { Episode }
 import ./dramas
 import ./plain_clerk { Clerk }
 import ./playing { on_day, on_one_line, play, reply, stay_in, to_bed }
@@ -56,15 +58,17 @@ test "Mrs Pell says nothing while she's away, and then tells how it went" {
       + ` good, hold this."`
 }
 
+fn begins(episode: Episode) -> (Int, Int) {
+  (episode.change.begins.day, episode.change.begins.minute)
+}
+
 // What the regular here has to say: their remark on the latest change that has begun, if any has.
 fn due_remark(clerk: Clerk) -> Text {
   regular = Regular.all.first_where(regular => regular.haunt == clerk.place)
     else panic("only a regular can be talked to")
   tale = dramas.of(regular)
-  begun = tale.changes.filter(
-    change => (change.begins.day, change.begins.minute) <= (clerk.day, clerk.minute)
-  )
-  latest = begun.max_by(change => (change.begins.day, change.begins.minute))
+  begun = tale.episodes.filter(episode => begins(episode) <= (clerk.day, clerk.minute))
+  latest = begun.max_by(begins)
   on_one_line(latest?.remark else tale.small_talk)
 }
 
@@ -80,4 +84,20 @@ test "on every day, each regular speaks of the latest change, and never of one t
       if not (16 * 60 + 30 <= visitor.clerk.minute <= 17 * 60) { _ = visitor.enter("sit") }
     }
   }
+}
+
+test "a change has a remark just when its regular can be met before the next one" {
+  regular = each(Regular.all)
+  tale = dramas.of(regular)
+  var heard = List<Episode>()
+  for day in 1..=20 {
+    for minute in [9 * 60, 18 * 60] {
+      clerk = Clerk { day, minute, place: regular.haunt }
+      is_cut_off = regular.haunt == :footbridge and clerk.is_bridge_shut()
+      if is_cut_off or clerk.refusal("talk") is not none { continue }
+      if tale.latest(Time { day, minute }) is some(episode) { heard.push_unique(episode) }
+    }
+  }
+
+  expect heard == tale.episodes.filter(episode => episode.remark is not none)
 }
