@@ -29,8 +29,7 @@ pub fn Attention.knows(self, change: Change) -> Bool {
   @waiting.has(change) or @notes.any(note => note.change == change)
 }
 
-// Any of these changes that is new waits with the rest, behind the others at its place. The waiting
-// changes are in the order of their places, which is the order that they are told in.
+// Any of these changes that is new waits behind the rest.
 pub fn Attention.including(take self, changes: [Change]) -> Attention {
   claim result.notes == old @notes
   claim every change: Change {
@@ -43,21 +42,21 @@ pub fn Attention.including(take self, changes: [Change]) -> Attention {
   }
 
   for change in changes {
-    if @knows(change) { continue }
-
-    at = @waiting.find_where(other => Int(other.place) > Int(change.place)) else @waiting.size
-    @waiting.insert(at, change)
+    if not @knows(change) { @waiting.push(change) }
   }
 
   self
 }
 
-// Pays attention to these places, and returns what's new there.
+// Pays attention to these places, and returns what's new there. That's in the order of `Place`, and
+// at each place in the order that it was waiting.
 pub fn Attention.notice(edit self, places: [Place], now: Time) -> List<Note> {
   claim (old self).reveals(places, now, result, self)
   claim every change: Change { @knows(change) == (old self).knows(change) }
 
-  found = @waiting.filter(change => change.shows(places, now))
+  var found = @waiting.filter(change => change.shows(places, now))
+  found.sort_by(change => Int(change.place))
+  prove every change in found { found.count_of(change) == 1 }
   @waiting.retain(change => not change.shows(places, now))
 
   notes = found.map(change => Note { change, noticed: now })

@@ -30,6 +30,17 @@ test "on a later day there's only the trace, while it lasts" {
   expect fleeting.glance(:pond, morning(day)) == ""
 }
 
+fn change_at(place: Place, scene: Str) -> Change {
+  Change { place, begins: morning(1), scene, trace: :nothing }
+}
+
+test "changes are told by place, whatever order they came in, and a later one last at its place" {
+  first = [change_at(:kiosk, "c"), change_at(:lodge, "a"), change_at(:kiosk, "d")]
+  var attention = Attention.new(first).including([change_at(:kiosk, "e"), change_at(:lodge, "b")])
+  expect attention.notice([:kiosk, :lodge], morning(1)).map(note => "{note.text()}").join("")
+    == "abcde"
+}
+
 test "a walk by hand notices a scene once, and the notebook keeps it" {
   var story = Session.new()
   expect play(edit story, "notebook").starts_with("You haven't noticed anything yet.")

@@ -5,6 +5,7 @@ import ./regulars { Regular }
 
 const deliveries_to_earn = 3
 
+// They are mentioned in this order.
 pub table Errand | sender: Regular | thing: Str | receiver: Regular | first_day: Int
     | last_day: Int {
   letter       | :wilf  | "a letter"       | :pell   | 3  | 7

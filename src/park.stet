@@ -5,6 +5,7 @@ const first_day_without_roses = 9
 
 pub type Direction = north | south | east | west
 
+// Breaking a habit tells of its places in this order.
 pub table Place | title: Str       | preposition: Str = "at" {
   home          | "home"
   lodge         | "the lodge"

@@ -1,6 +1,7 @@
 // The people who are in the park every day, or nearly.
 import ./park { Place }
 
+// They say their goodbyes in this order.
 pub table Regular | title: Str     | role: Str         | haunt: Place {
   abbot           | "Mr Abbot"     | "the park keeper" | :lodge
   wilf            | "Wilf"         | "a small boy"     | :pond
