@@ -7,7 +7,7 @@ import ./world { Command }
 
 pub type Request =
   | act(Command)
-  | address(Regular, Command)
+  | talk_to(Regular)
   | call_it(name: Text?)
   | yes
   | no
@@ -38,18 +38,17 @@ fn parse_words(words: [Str]) -> Request {
   // Talk goes to the first regular that it names, and no other line is addressed to anyone.
   spec is_talk = words is ["talk" | "speak" | "greet", ..]
   claim match result {
-    :address(regular, command) => is_talk and command == :talk and any at in 1..words.size {
+    :talk_to(regular) => is_talk and any at in 1..words.size {
       regulars.called(words[at]) == regular and names_nobody(words[1..at])
     }
     else => not is_talk or names_nobody(words[1..])
   }
 
   if parse_command(words) is some(command) { return :act(command) }
+  if parse_talk(words) is some(talk) { return talk }
 
   match words {
     [] => :nothing
-    ["talk" | "speak" | "greet", ..] if first_named(words[1..]) is some(regular) =>
-      :address(regular, :talk)
     ["call" | "name"] | ["call" | "name", "it" | "this" | "that"] => :call_it(name: none)
     ["call" | "name", "it" | "this" | "that", ..] => :call_it(name: phrase(words[2..]))
     ["call" | "name", ..] => :call_it(name: phrase(words[1..]))
@@ -65,6 +64,16 @@ fn parse_words(words: [Str]) -> Request {
     ["q"] => :how_to_quit
     ["do", _, ..] => :follow(name: phrase(words[1..]))
     else => :follow(name: phrase(words))
+  }
+}
+
+// `t` and `hello` are talk only by themselves. Unlike the three verbs they don't go on to a name,
+// which leaves a line such as `hello Wilf` free to be a habit's.
+fn parse_talk(words: [Str]) -> Request? {
+  match words {
+    ["talk" | "speak" | "greet" | "t" | "hello"] => :act(:talk)
+    ["talk" | "speak" | "greet", ..] => :talk_to(try first_named(words[1..]))
+    else => none
   }
 }
 
@@ -90,7 +99,6 @@ fn parse_command(words: [Str]) -> Command? {
   match words {
     ["look" | "l"] | ["look", "around"] | ["look", "at", ..] | ["examine" | "x", ..] => :look
     ["sit" | "wait" | "rest" | "z"] | ["sit", "down"] | ["sit", "on", ..] => :sit
-    ["talk" | "t" | "speak" | "greet" | "hello"] => :talk
     ["buy"] | ["buy", "bun"] | ["buy", "a", "bun"] => :buy
     ["eat"] | ["eat", "bun"] | ["eat", "the", "bun"] => :eat
     ["feed"] | ["feed", "ducks"] | ["feed", "the", "ducks"] => :feed
@@ -113,7 +121,9 @@ expect parse(each("take", "Take the letter", "take north")) == :act(:pick_up)
 expect parse(each("give", "give it to Mrs Pell", "give up")) == :act(:give)
 expect parse(" ") == :nothing
 expect parse(each("go", "do go", "\"Go\"")) == :follow(name: "go")
-expect parse(each("talk to Mr. Abbot", "greet the keeper")) == :address(:abbot, :talk)
+expect parse(each("talk", "speak", "greet", "t", "Hello!")) == :act(:talk)
+expect is_free_name(each("t wilf", "hello wilf"))
+expect parse(each("talk to Mr. Abbot", "greet the keeper")) == :talk_to(:abbot)
 expect parse(each("Call it \"The  Usual\".", "name the usual")) == :call_it(name: "the usual")
 expect parse(each("call", "call it", "name that")) == :call_it(name: none)
 expect parse(each("yes", "y", " Y. ", "Yes!")) == :yes
@@ -134,8 +144,8 @@ test "each regular is called by name or by role, before or after any other" {
   opening = each("talk to", "speak with", "greet")
   for (regular, name, role) in ways_to_call {
     for (_, other_name, other_role) in ways_to_call {
-      expect parse("{opening} {name} about {other_role}") == :address(regular, :talk)
-      expect parse("{opening} {role}, and not {other_name} today") == :address(regular, :talk)
+      expect parse("{opening} {name} about {other_role}") == :talk_to(regular)
+      expect parse("{opening} {role}, and not {other_name} today") == :talk_to(regular)
     }
   }
 }

@@ -64,9 +64,9 @@ pub fn Session.answer(edit self, line: Str) -> Text {
   // Only a command or a known habit can take time, and only those and `break` notice anything.
   claim match request.parse(line) {
     :act(command) => @game.world == (old @game.world).after(command, :by_hand)
-    :address(regular, command) if regular.haunt == old @game.world.place =>
-      @game.world == (old @game.world).after(command, :by_hand)
-    :address(_, _) => identical(@game, old @game)
+    :talk_to(regular) if regular.haunt == old @game.world.place =>
+      @game.world == (old @game.world).after(:talk, :by_hand)
+    :talk_to(_) => identical(@game, old @game)
     :follow(name) => (old @game.habits.by_name).has(name) or identical(@game, old @game)
     :break_habit(_) => @game.took_no_step_since(old @game)
     :call_it(_) | :yes | :no => @game.differs_only_in_habits(old @game)
@@ -115,8 +115,8 @@ pub fn Session.answer(edit self, line: Str) -> Text {
   var page = Page.new()
   match request.parse(line) {
     :act(command) => @act(command, edit page)
-    :address(regular, command) if regular.haunt == @game.world.place => @act(command, edit page)
-    :address(regular, _) => page.say("{regular.title} is usually {regular.haunt.whereabouts()}.")
+    :talk_to(regular) if regular.haunt == @game.world.place => @act(:talk, edit page)
+    :talk_to(regular) => page.say("{regular.title} is usually {regular.haunt.whereabouts()}.")
     :call_it(name) => @name_offer(:typed(name), edit page)
     :yes => @name_offer(:left_to_clerk, edit page)
     :no => @decline_offer(edit page)
