@@ -21,7 +21,7 @@ pub fn deed(command: Command, before: World, after: World, is_familiar: Bool) ->
     :buy => "Mrs Pell picks you out the bun with the most currants, and you put it in your pocket."
     :eat => "You eat the bun. You count five currants, out of professional interest."
     :feed => "You share out the bun, and take some trouble to be fair to the duck with one foot."
-    :pick_up => (after.carrying else panic("the clerk has just taken an errand")).taking()
+    :take => (after.carrying else panic("the clerk has just taken an errand")).taking()
     :give => (before.carrying else panic("the clerk had an errand to give")).giving()
     :work => "{reception(before.minutes_late())} You copy out other people's shipwrecks until five."
     :sleep if after.is_over() => "You hang up your hat."

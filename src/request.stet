@@ -102,7 +102,7 @@ fn parse_command(words: [Str]) -> Command? {
     ["buy"] | ["buy", "bun"] | ["buy", "a", "bun"] => :buy
     ["eat"] | ["eat", "bun"] | ["eat", "the", "bun"] => :eat
     ["feed"] | ["feed", "ducks"] | ["feed", "the", "ducks"] => :feed
-    ["take", ..] => :pick_up
+    ["take", ..] => :take
     ["give", ..] => :give
     ["work"] => :work
     ["sleep"] | ["go", "to", "bed" | "sleep"] => :sleep
@@ -117,7 +117,7 @@ fn parse_direction(word: Str) -> Direction? {
 
 expect parse(each("n", "North", "  go  north. ", "walk n")) == :act(:go(:north))
 expect parse(each("l", "look at the ducks", "x bench")) == :act(:look)
-expect parse(each("take", "Take the letter", "take north")) == :act(:pick_up)
+expect parse(each("take", "Take the letter", "take north")) == :act(:take)
 expect parse(each("give", "give it to Mrs Pell", "give up")) == :act(:give)
 expect parse(" ") == :nothing
 expect parse(each("go", "do go", "\"Go\"")) == :follow(name: "go")

@@ -7,18 +7,11 @@ import ./errands { Delivery, Errand }
 import ./park { Direction, Place, neighbor }
 import ./regulars { Regular, is_away }
 
-pub type Command =
-  | go(Direction)
-  | look
-  | sit
-  | talk
-  | buy
-  | eat
-  | feed
-  | pick_up
-  | give
-  | work
-  | sleep
+// A gale brings a tree down across the footbridge, which is shut until it has been mended.
+const first_day_without_bridge = 8
+const last_day_without_bridge = 10
+
+pub type Command = go(Direction) | look | sit | talk | buy | eat | feed | take | give | work | sleep
 
 // As the player would type it.
 pub fn Command.text(self) -> Text {
@@ -30,7 +23,7 @@ pub fn Command.text(self) -> Text {
     :buy => "buy bun"
     :eat => "eat bun"
     :feed => "feed ducks"
-    :pick_up => "take"
+    :take => "take"
     :give => "give"
     :work => "work"
     :sleep => "sleep"
@@ -47,7 +40,7 @@ table minutes(command: Command) -> Int {
   :go(_)                => 6
   :look or :buy or :eat => 2
   :talk or :feed        => 4
-  :pick_up or :give     => 4
+  :take or :give        => 4
   :sit                  => 20
   :work or :sleep       => 0
 }
@@ -113,7 +106,9 @@ pub fn World.company(self) -> Regular? {
   if is_away(regular, @time.day) { none } else { regular }
 }
 
-pub fn World.is_shut(self, place: Place) -> Bool { place == :footbridge and 8 <= @time.day <= 10 }
+pub fn World.is_shut(self, place: Place) -> Bool {
+  place == :footbridge and first_day_without_bridge <= @time.day <= last_day_without_bridge
+}
 
 // An errand that was taken today is either still carried or has been delivered.
 fn World.is_open(self, errand: Errand) -> Bool {
@@ -166,8 +161,8 @@ pub fn World.obstacle(self, command: Command) -> Obstacle? {
     :buy if @has_bun => :has_bun
     :feed if @place != :pond => :only_at(:pond)
     :eat | :feed if not @has_bun => :no_bun
-    :pick_up if @errand_here() is none => :no_errand_here
-    :pick_up if @carrying is not none => :has_errand
+    :take if @errand_here() is none => :no_errand_here
+    :take if @carrying is not none => :has_errand
     :give if @carrying is none => :nothing_to_deliver
     :give if @time.minute >= noon => :past_noon
     :give if @carrying is some(errand) and errand.receiver.haunt != @place =>
@@ -194,7 +189,7 @@ pub fn World.after(self, command: Command, pace: Pace = :by_hand) -> World {
     :look | :sit | :talk => {}
     :buy => next.has_bun = true
     :eat | :feed => next.has_bun = false
-    :pick_up => next.carrying = @errand_here()
+    :take => next.carrying = @errand_here()
     :give => {
       errand = @carrying else panic("there's something to deliver")
       next.deliveries.push(Delivery { errand, day: @time.day })
@@ -281,7 +276,7 @@ pub proof fn habit_only_saves_time(world: World, command: Command) {
 // The clerk only has an errand by taking it from its sender before noon that same day.
 pub proof fn errands_come_from_their_senders(world: World, command: Command, pace: Pace) {
   claim if world.after(command, pace).carrying is some(errand) {
-    is_taken_now = command == :pick_up
+    is_taken_now = command == :take
       and world.carrying is none
       and world.place == errand.sender.haunt
       and errand.first_day <= world.time.day <= errand.last_day

@@ -68,7 +68,7 @@ fn World.as_clerk(self) -> Clerk {
 }
 
 fn check_every_command(world: World) {
-  others: List<Command> = [:look, :sit, :talk, :buy, :eat, :feed, :pick_up, :give, :work, :sleep]
+  others: List<Command> = [:look, :sit, :talk, :buy, :eat, :feed, :take, :give, :work, :sleep]
   for command in Direction.all.map(way => Command.go(way)) + others {
     refusal = world.as_clerk().refusal(command.text())
     expect world.obstacle(command).map(narration.reason) == refusal
