@@ -103,20 +103,21 @@ pub fn Trail.record(edit self, part: [Step]) -> Run? {
 fn Trail.is_continued_by(self, part: [Step]) -> Bool {
   steps = @run.steps()
   can_join = match steps.last()?.command {
-    // Only whole crossings join up, from a morning on, so that an evening can be a habit by itself.
-    some(:work) => sets_out_from_home(steps) and ends_a_crossing(part)
+    // Only a morning goes on, and only by whole lines that end in work or sleep, so that an evening
+    // can be a habit by itself.
+    some(:work) => goes_out_before_bed(steps) and last_is_work_or_sleep(part)
     // Only whole days join up, so that the next morning is left to begin a day of its own.
-    some(:sleep) => goes_from_home_to_work(steps) and part.last()?.command == :sleep
+    some(:sleep) => works_before_bed(steps) and part.last()?.command == :sleep
     else => true
   }
 
   can_join and contains(@earlier, steps + part)
 }
 
-// A run pauses at the end of a crossing, or when it has been done twice in a row.
+// A run pauses at work or sleep, or when it has been done twice in a row.
 fn Trail.is_at_a_pause(self) -> Bool {
   steps = @run.steps()
-  @run.is_worth_offering() and (ends_a_crossing(steps) or @earlier.ends_with(steps))
+  @run.is_worth_offering() and (last_is_work_or_sleep(steps) or @earlier.ends_with(steps))
 }
 
 // Begins the run again from its last part.
@@ -149,28 +150,28 @@ fn Trail.end_run(edit self) -> Run? {
   if run.is_worth_offering() { run } else { none }
 }
 
-fn ends_a_crossing(steps: [Step]) -> Bool {
+fn last_is_work_or_sleep(steps: [Step]) -> Bool {
   steps.last() is some(last) and last.command is :work | :sleep
 }
 
 // The clerk may dawdle first, but going to bed would make it an evening.
-fn sets_out_from_home(steps: [Step]) -> Bool {
+fn goes_out_before_bed(steps: [Step]) -> Bool {
   claim result == leaves_home_before_sleep(steps)
 
-  for step in steps {
-    if step.command == :sleep { return false }
-    if step.to != :home { return steps[0].from == :home }
-  }
-
-  false
+  from_home_before_bed(steps, step => step.to != :home)
 }
 
-fn goes_from_home_to_work(steps: [Step]) -> Bool {
+fn works_before_bed(steps: [Step]) -> Bool {
   claim result == begins_a_working_day(steps)
 
+  from_home_before_bed(steps, step => step.command == :work)
+}
+
+// Whether the steps begin at home, and come to a goal before any sleep.
+fn from_home_before_bed(steps: [Step], is_goal: fn(Step) -> Bool) -> Bool {
   for step in steps {
     if step.command == :sleep { return false }
-    if step.command == :work { return steps[0].from == :home }
+    if is_goal(step) { return steps[0].from == :home }
   }
 
   false
