@@ -12,11 +12,53 @@ expect_text() {
   grep -qF -- "$1" out || { echo "expected '$1' in:"; tail -n 40 transcript; exit 1; }
 }
 
+# Checks that the transcript has the lines on standard input, just as they're laid out.
+expect_lines() {
+  lines=$(cat)
+  case $(cat transcript) in
+    *"$lines"*) ;;
+    *) printf 'expected these lines:\n%s\n' "$lines"; exit 1 ;;
+  esac
+}
+
 repeat() {
   awk -v count="$1" -v line="$2" 'BEGIN { for (i = 0; i < count; i++) print line }'
 }
 
-# The walk in README.md.
+# The example in README.md, and what it shows of the output.
+printf '%s\n' n e e e n work s w w w s sleep \
+  n e e e n work yes s w w w s sleep yes \
+  office home 'call it a day' 'a day' 'a day' 'break a day' | play
+expect_lines <<'END'
+> office
+
+You go through "office", thinking about carbon paper, and find yourself at
+the office with the day's work done.
+
+[Day 3, 5:00 pm, at the office]
+> home
+
+You go through "home", carrying a seven, and find yourself at home the next
+morning.
+
+* You have done this before: "office", "home". It begins at home. CALL IT
+something?
+
+[Day 4, 8:25 am, at home]
+END
+expect_lines <<'END'
+> break a day
+
+You give up "a day". For once you go over its ground in your mind, a yard at
+a time.
+
+AT THE LODGE
+
+There is a saucer behind the water butt, licked clean. It has a gold rim. It
+is from somebody's best set.
+END
+
+# A sleepwalk into the eighth day.
 printf '%s\n' n e e e n work s w w w s sleep \
   n e e e n work 'call it in' s w w w s sleep 'call it out' \
   in out 'call it a day' 'a day' 'a day' 'a day' 'a day' 'a day' 'break a day' | play
