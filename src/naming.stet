@@ -3,7 +3,7 @@ import ./request
 import ./trail { Run }
 
 // `call it` gives the name that was typed, if there was one. `yes` leaves it to the clerk.
-pub type Naming = typed(Text?) | left_to_clerk
+pub type Naming = typed(Str?) | left_to_clerk
 
 // The player didn't type the clerk's name, so its refusal has to say what that was.
 pub type NamingError =
