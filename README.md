@@ -90,10 +90,10 @@ helpers that they share are in playing.tests and visitors.tests. `stet prove` ch
 
 ## What's proved
 The proofs are about what the story keeps track of: the clerk, the clock, habits, offers and the
-notebook. They don't cover how your line is read, or how the answer is printed, even
-where it announces an offer. Nor do they show that a habit's name or `break` calls on the right rule
-below, which commands are impossible where, how long each takes, or that the program never crashes.
-All of those are only tested.
+notebook. They don't cover how your line is read, or how the answer is printed, even where it
+announces an offer. Nor do they show that a habit's name or `break` calls on the right rule below,
+which commands are impossible where, how long each takes, or that the program never crashes. All of
+those are only tested.
 
 ### Offers
 - Every habit, and the run on offer, is something that you did twice, by hand or by habit, without
@@ -190,4 +190,4 @@ ending. It also checks these rules:
 - One story can see every change and every outcome.
 - Commands and names are read as described above. Each kind of white space is tried, and random
   lines mean the same whether or not their accents are composed.
-- Random lines don't crash the program, and neither do the longest story or a line of a megabyte.
+- The program gets through random lines, the longest story and a line of a megabyte without a crash.
