@@ -56,10 +56,10 @@ pub fn Attention.notice(edit self, places: [Place], now: Time) -> List<Note> {
 
   var found = @waiting.filter(change => change.shows(places, now))
   found.sort_by(change => Int(change.place))
-  prove every change in found { found.count_of(change) == 1 }
   @waiting.retain(change => not change.shows(places, now))
 
   notes = found.map(change => Note { change, noticed: now })
+  prove every note in notes { notes.count_of(note) == found.count_of(note.change) }
   @notes.extend(notes)
   notes
 }
